@@ -1,0 +1,29 @@
+# Notes
+
+## Open questions about the spec
+
+Each is followed by what the library does today.
+
+- **Is a bonus paid when the guarantee wins?** Yes. Bonuses go on top of whichever basis wins, come
+  out of the venue's side, and play no part in choosing the basis.
+- **How much of the guarantee survives a cancellation?** Every scheduled performance carries an
+  equal part of it, and the deal says what percentage of that part survives for each cause.
+- **Does a cancellation lower a bonus's threshold or an expense cap, or make up for lost takings?**
+  No, even if the venue was at fault. Its cause affects only the guarantee.
+- **Does an overpaid company pay money back?** Yes, down to its revised payout, which is never below
+  the surviving guarantee.
+- **Are there parties besides the company and the venue?** No. The venue holds the takings and pays
+  every bill. An agent's commission, or repaying a bill that the company paid, is settled elsewhere.
+- **What if the amount that was signed doesn't follow from the signed figures?** The reopening goes
+  ahead, reports the difference, and makes it good in the supplemental payment.
+
+## Rules that must always hold
+
+1. The company never receives less than the guarantee that survives the cancellations.
+2. The company gets the greater of that guarantee and its share of takings after allowed expenses,
+   plus every attendance bonus that it earned.
+3. An expense that's late or above its cap falls on the venue, and never costs the company a cent.
+4. The company's payout, the venue's share and the bills add up to the takings, to the cent.
+5. Nothing is paid twice: what was already paid and the supplemental payment add up to the revised
+   payout, and no bill is counted twice.
+6. A correction changes only what it names, and one that can't be applied is refused, never skipped.
