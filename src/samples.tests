@@ -1,0 +1,30 @@
+// A deal and its books, for the other tests to vary.
+import time
+import ./books { Bill, Books, Performance }
+import ./deal { Bonus, CancellationTerms, Category, Deal }
+import ./money { Amount }
+
+pub fn march(day: Int) -> time.Date { time.Date.of(2026, 3, day) else panic("not a day in March") }
+
+pub fn sample_deal() -> Deal {
+  Deal {
+    show: "The Tempest",
+    company: "Lantern Players",
+    venue: "Harbor Arts Center",
+    performances: 3,
+    guarantee: 30_000,
+    share: 70,
+    cancellation: CancellationTerms { venue: 100, company: 0, force_majeure: 50 },
+    expense_deadline: march(22),
+    expenses: Map.of_pairs([
+      ("stagehands", Category { cap: 6_000 }),
+      ("marketing", Category { cap: 4_000 }),
+      ("ticketing", Category { cap: none }),
+    ]),
+    bonuses: [Bonus { attendance: 1_000, amount: 1_000 }, Bonus { attendance: 1_500, amount: 500 }],
+  }
+}
+
+pub fn bill(category: Str, amount: Amount, day: Int) -> Bill {
+  Bill { category, amount, submitted: march(day) }
+}
