@@ -28,3 +28,19 @@ pub fn sample_deal() -> Deal {
 pub fn bill(category: Str, amount: Amount, day: Int) -> Bill {
   Bill { category, amount, submitted: march(day) }
 }
+
+// Takings of 60,000 less expenses of 10,000, so the company's share is 35,000.
+pub fn sample_books() -> Books {
+  Books {
+    performances: Map.of_pairs([
+      ("fri", Performance { sales: 20_000, attendance: 400 }),
+      ("sat", Performance { sales: 25_500, refunds: 500, attendance: 500 }),
+      ("sun", Performance { sales: 15_000, attendance: 300 }),
+    ]),
+    bills: Map.of_pairs([
+      ("crew", bill("stagehands", 5_000, 8)),
+      ("radio", bill("marketing", 3_500, 2)),
+      ("fees", bill("ticketing", 1_500, 8)),
+    ]),
+  }
+}
