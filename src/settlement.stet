@@ -1,0 +1,98 @@
+// Settles a run: who gets what, for one deal and one set of books.
+
+pub module
+
+import ./books { Books, Performance }
+import ./deal { Attendance, Deal }
+import ./expenses { Expenses, allowed_cents, billed_cents, split_expenses }
+import ./guarantee { kept_parts, surviving_guarantee }
+import ./money { Amount, Usd, max_amount, percent_of }
+import ./problem { Problem, can_settle, find_problem }
+
+// Which of the two the company is paid. The guarantee wins a tie.
+pub type Basis = guarantee | share
+
+pub data Settlement {
+  takings: Amount,  // sales less refunds
+  expenses: Expenses,
+  attendance: Attendance,
+  guarantee: Amount,  // what survives the cancellations
+  share: Amount,      // the company's percentage of takings after allowed expenses
+  basis: Basis,
+  bonuses: Amount,
+  company: Usd,  // the company's whole payout
+  venue: Usd,    // what's left after the company and every bill are paid, which may be a loss
+}
+
+// The spec functions state the deal in exact cents.
+
+pub spec fn takings_cents(books: Books) -> Int {
+  books.performances.values().sum(night => night.sales.units - night.refunds.units)
+}
+
+pub spec fn guarantee_cents(deal: Deal, books: Books) -> Int {
+  kept = kept_parts(deal.cancellation, books.performances.values())
+  (deal.guarantee.units * kept).ceil_div(10_000 * deal.performances)
+}
+
+pub spec fn share_cents(deal: Deal, books: Books) -> Int {
+  net = max(takings_cents(books) - allowed_cents(deal, books.bills.values()), 0)
+  (net * deal.share.units + 5_000) / 10_000
+}
+
+pub spec fn bonus_cents(deal: Deal, books: Books) -> Int {
+  nights = books.performances.values()
+  audience = nights.sum(night => if night.canceled is none { night.attendance } else { 0 })
+  deal.bonuses.sum(bonus => if audience >= bonus.attendance { bonus.amount.units } else { 0 })
+}
+
+pub spec fn payout_cents(deal: Deal, books: Books) -> Int {
+  max(guarantee_cents(deal, books), share_cents(deal, books)) + bonus_cents(deal, books)
+}
+
+pub fn settle(deal: Deal, books: Books) -> Settlement fails Problem {
+  claim succeeds == can_settle(deal, books)
+  claim if succeeds { result.company.units == payout_cents(deal, books) }
+  claim if succeeds {
+    (result.basis == :share) == (share_cents(deal, books) > guarantee_cents(deal, books))
+  }
+
+  // Every cent of the takings goes to the company, the venue or a bill.
+  claim if succeeds {
+    result.company.units + result.venue.units + billed_cents(books.bills.values())
+      == takings_cents(books)
+  }
+
+  // The figures that are reported are the ones that the payout comes from.
+  claim if succeeds {
+    result.takings.units == takings_cents(books)
+      and result.expenses.total.allowed.units == allowed_cents(deal, books.bills.values())
+      and result.expenses.total.billed().units == billed_cents(books.bills.values())
+      and result.guarantee.units == guarantee_cents(deal, books)
+      and result.share.units == share_cents(deal, books)
+      and result.bonuses.units == bonus_cents(deal, books)
+  }
+
+  if find_problem(deal, books) is some(problem) { fail problem }
+
+  performances = books.performances.values()
+  takings = performances.sum(performance => performance.sales - performance.refunds)
+  expenses = split_expenses(deal, books.bills.values())
+
+  // The company shares in a surplus, but never in a loss.
+  share = percent_of(max(takings - expenses.total.allowed, 0), deal.share)
+  guarantee = surviving_guarantee(deal.guarantee, deal.cancellation, performances)
+  basis: Basis = if share > guarantee { :share } else { :guarantee }
+
+  attendance = performances.sum(counted_attendance)
+  bonuses = deal.bonuses.sum(bonus => if attendance >= bonus.attendance { bonus.amount } else { 0 })
+
+  company = max(guarantee, share) + bonuses
+  venue = takings - expenses.total.billed() - company
+  Settlement { takings, expenses, attendance, guarantee, share, basis, bonuses, company, venue }
+}
+
+// A canceled performance has no audience, whatever was recorded for it.
+fn counted_attendance(performance: Performance) -> Int {
+  if performance.canceled is none { performance.attendance } else { 0 }
+}
