@@ -1,0 +1,123 @@
+// Changes to the books that come to light after a settlement is signed.
+
+pub module
+
+import time
+import ./books { Bill, Books, Performance }
+import ./deal { Attendance, Cause }
+import ./money { Amount }
+
+// A correction gives the new figure and not a difference, so entering it twice can't double it.
+pub type Correction =
+  | takings(NewTakings)
+  | canceled(Canceled)
+  | played(Played)
+  | new_bill(NewBill)
+  | reduced_bill(ReducedBill)
+
+// A figure that's left out stays as it was.
+pub data NewTakings {
+  performance: Text,
+  sales: Amount? = none,
+  refunds: Amount? = none,
+  attendance: Attendance? = none,
+}
+
+// Records a cancellation, or a new ruling on the cause of one.
+pub data Canceled { performance: Text, cause: Cause }
+
+// Withdraws a cancellation.
+pub data Played { performance: Text, attendance: Attendance }
+
+pub data NewBill { bill: Text, category: Text, amount: Amount, submitted: time.Date }
+
+// `amount` is what's still owed, and 0 withdraws the bill.
+pub data ReducedBill { bill: Text, amount: Amount }
+
+pub type Refusal =
+  | unknown_performance(Text)
+  | unknown_bill(Text)
+  | duplicate_bill(Text)
+  | bill_raised(Text)
+
+pub Refusal is Shown {
+  fn text(self) -> Text {
+    match self {
+      :unknown_performance(name) => "there's no performance \"{name}\""
+      :unknown_bill(name) => "there's no bill \"{name}\""
+      :duplicate_bill(name) => "bill \"{name}\" is already in the books"
+      :bill_raised(name) => "bill \"{name}\" can't be raised, so enter the increase as a new bill"
+    }
+  }
+}
+
+pub spec fn names_performance(correction: Correction, name: Text) -> Bool {
+  match correction {
+    :takings(change) => change.performance == name
+    :canceled(change) => change.performance == name
+    :played(change) => change.performance == name
+    :new_bill(_) | :reduced_bill(_) => false
+  }
+}
+
+pub spec fn names_bill(correction: Correction, name: Text) -> Bool {
+  match correction {
+    :new_bill(change) => change.bill == name
+    :reduced_bill(change) => change.bill == name
+    :takings(_) | :canceled(_) | :played(_) => false
+  }
+}
+
+// No bill is dropped, raised, given another date or moved to another category.
+pub spec fn keeps_bills(before: Books, after: Books) -> Bool {
+  every name, bill in before.bills {
+    after.bills.get(name) is some(kept)
+      and kept.amount <= bill.amount
+      and kept.submitted == bill.submitted
+      and kept.category == bill.category
+  }
+}
+
+pub fn apply(edit books: Books, correction: Correction) fails Refusal {
+  claim if fails { identical(books, old books) }
+  claim keeps_bills(old books, books)
+  claim if correction is :new_bill(new) { fails == (old books).bills.has(new.bill) }
+  claim every name: Text {
+    names_performance(correction, name)
+      or books.performances.get(name) == (old books).performances.get(name)
+  }
+
+  claim every name: Text {
+    names_bill(correction, name) or books.bills.get(name) == (old books).bills.get(name)
+  }
+
+  match correction {
+    :takings(change) => {
+      edit performance = find_performance(edit books, change.performance)
+      performance.sales = change.sales else performance.sales
+      performance.refunds = change.refunds else performance.refunds
+      performance.attendance = change.attendance else performance.attendance
+    }
+    :canceled(change) => find_performance(edit books, change.performance).canceled = change.cause
+    :played(change) => {
+      edit performance = find_performance(edit books, change.performance)
+      performance.canceled = none
+      performance.attendance = change.attendance
+    }
+    :new_bill(NewBill { bill, category, amount, submitted }) => {
+      if books.bills.has(bill) { fail :duplicate_bill(bill) }
+      books.bills[bill] = Bill { category, amount, submitted }
+    }
+    :reduced_bill(change) => {
+      edit bill = books.bills.get(change.bill) else fail :unknown_bill(change.bill)
+
+      // An increase would borrow the old bill's date, and so get around the deadline.
+      if change.amount > bill.amount { fail :bill_raised(change.bill) }
+      bill.amount = change.amount
+    }
+  }
+}
+
+fn find_performance(edit books: Books, name: Text) -> edit Performance fails Refusal {
+  books.performances.get(name) else fail :unknown_performance(name)
+}

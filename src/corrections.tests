@@ -1,0 +1,55 @@
+import ./samples { bill, march, sample_books }
+
+fn corrected(corrections: [Correction]) -> Books {
+  var books = sample_books()
+  for correction in corrections { apply(edit books, correction) }
+  books
+}
+
+fn overtime() -> Correction {
+  :new_bill(NewBill { bill: "overtime", category: "stagehands", amount: 900, submitted: march(20) })
+}
+
+test "corrected takings replace the figures that are given, and keep the others" {
+  refunds = Correction.takings(NewTakings { performance: "sat", refunds: 800 })
+  expect corrected([refunds, refunds]).performances["sat"]
+    == Performance { sales: 25_500, refunds: 800, attendance: 500 }
+
+  others = Correction.takings(NewTakings { performance: "sat", sales: 26_000, attendance: 0 })
+  expect corrected([others]).performances["sat"]
+    == Performance { sales: 26_000, refunds: 500, attendance: 0 }
+}
+
+test "the last ruling on a performance stands" {
+  storm = Correction.canceled(Canceled { performance: "sun", cause: :force_majeure })
+  roof = Correction.canceled(Canceled { performance: "sun", cause: :venue })
+  played = Correction.played(Played { performance: "sun", attendance: 250 })
+  expect corrected([storm, roof]).performances["sun"].canceled == :venue
+  expect corrected([storm, played]).performances["sun"]
+    == Performance { sales: 15_000, attendance: 250 }
+}
+
+test "a bill can be added only once" {
+  expect corrected([overtime()]).bills["overtime"] == bill("stagehands", 900, 20)
+  expect corrected([overtime(), overtime()]) fails :duplicate_bill("overtime")
+}
+
+test "a bill can be reduced, but not raised" {
+  expect corrected([:reduced_bill(ReducedBill { bill: "crew", amount: 4_000 })]).bills["crew"]
+    == bill("stagehands", 4_000, 8)
+  expect corrected([:reduced_bill(ReducedBill { bill: "crew", amount: 5_000 })]) == sample_books()
+  expect corrected([
+    :reduced_bill(ReducedBill { bill: "crew", amount: 5_000.01 }),
+  ]) fails :bill_raised("crew")
+}
+
+test "a correction to something that isn't in the books is refused" {
+  expect corrected([:takings(NewTakings { performance: "mon" })]) fails :unknown_performance("mon")
+  expect corrected([
+    :canceled(Canceled { performance: "mon", cause: :venue }),
+  ]) fails :unknown_performance("mon")
+  expect corrected([
+    :played(Played { performance: "mon", attendance: 1 }),
+  ]) fails :unknown_performance("mon")
+  expect corrected([:reduced_bill(ReducedBill { bill: "tv", amount: 0 })]) fails :unknown_bill("tv")
+}
