@@ -12,6 +12,9 @@ import ./problem { Problem, can_settle, find_problem }
 // Which of the two the company is paid. The guarantee wins a tie.
 pub type Basis = guarantee | share
 
+// A fee and its bonuses, each of which is an Amount.
+pub type Payout = Usd where 0 <= it <= max_amount * 2
+
 pub data Settlement {
   takings: Amount,  // sales less refunds
   expenses: Expenses,
@@ -20,8 +23,8 @@ pub data Settlement {
   share: Amount,      // the company's percentage of takings after allowed expenses
   basis: Basis,
   bonuses: Amount,
-  company: Usd,  // the company's whole payout
-  venue: Usd,    // what's left after the company and every bill are paid, which may be a loss
+  company: Payout,  // the company's whole payout
+  venue: Usd,       // what's left after the company and every bill are paid, which may be a loss
 }
 
 // The spec functions state the deal in exact cents.

@@ -1,0 +1,139 @@
+// Reopens a signed settlement, and returns a supplemental one for each party.
+
+pub module
+
+import ./books { Books }
+import ./corrections { Correction, Refusal, apply, keeps_bills }
+import ./deal { Deal }
+import ./expenses { billed_cents }
+import ./money { Usd }
+import ./problem { Problem, can_settle }
+import ./settlement { Payout, Settlement, guarantee_cents, payout_cents, settle, takings_cents }
+
+// The books that both parties signed, and all that the company has been paid for the run so far.
+pub data Signed { paid_to_company: Payout, books: Books }
+
+// One party's supplemental settlement. `change` is `revised` less `signed`.
+pub data Supplement { signed: Usd, revised: Usd, change: Usd }
+
+// The money that has to change hands now. Its amount is always above zero.
+pub type Payment = nothing | venue_pays(Usd) | company_repays(Usd)
+
+pub data Reopening {
+  payment: Payment,
+  company: Supplement,
+  venue: Supplement,
+  // The part of the company's change that no correction caused, because what it was paid didn't
+  // follow from the signed books. It's negative if the company was overpaid.
+  underpaid_at_signing: Usd,
+  before: Settlement,  // the signed books, settled again
+  after: Settlement,
+  to_sign: Signed,  // where a later reopening starts, once the payment is made
+}
+
+pub type ReopenError =
+  | in_signed_books(Problem)
+  | in_correction(index: Size, Refusal)
+  | in_corrected_books(Problem)
+
+pub ReopenError is Shown {
+  fn text(self) -> Text {
+    match self {
+      :in_signed_books(problem) => "in the signed settlement, {problem}"
+      :in_correction(index, refusal) => "correction {index + 1}: {refusal}"
+      :in_corrected_books(problem) => "after the corrections, {problem}"
+    }
+  }
+}
+
+// What the company has in the end, in cents.
+pub spec fn received_cents(signed: Signed, payment: Payment) -> Int {
+  match payment {
+    :nothing => signed.paid_to_company.units
+    :venue_pays(amount) => signed.paid_to_company.units + amount.units
+    :company_repays(amount) => signed.paid_to_company.units - amount.units
+  }
+}
+
+// Applies the corrections in order, and settles the whole run again. Either all of them are applied
+// or the call fails.
+pub fn reopen(deal: Deal, signed: Signed, corrections: [Correction]) -> Reopening
+    fails ReopenError {
+  claim succeeds
+    == (can_settle(deal, signed.books)
+      and corrected(signed.books, corrections) succeeds
+      and can_settle(deal, corrected(signed.books, corrections)))
+  claim if succeeds {
+    identical(result.to_sign.books, corrected(signed.books, corrections))
+  }
+
+  // The company ends up with exactly its revised payout, and that covers the guarantee.
+  claim if succeeds {
+    received = received_cents(signed, result.payment)
+    received == payout_cents(deal, result.to_sign.books)
+      and received >= guarantee_cents(deal, result.to_sign.books)
+      and received == result.company.revised.units
+      and received == result.to_sign.paid_to_company.units
+  }
+
+  // Both parties and the bills account for the takings, before and after.
+  claim if succeeds {
+    result.company.signed == signed.paid_to_company
+      and reconciles(signed.books, result.company.signed, result.venue.signed)
+      and reconciles(result.to_sign.books, result.company.revised, result.venue.revised)
+  }
+
+  claim if succeeds {
+    result.company.change.units == result.company.revised.units - result.company.signed.units
+      and result.venue.change.units == result.venue.revised.units - result.venue.signed.units
+  }
+
+  // A settlement that's right, and has no corrections, moves no money.
+  claim if succeeds
+      and corrections.is_empty()
+      and signed.paid_to_company.units == payout_cents(deal, signed.books) {
+    result.payment == :nothing
+  }
+
+  before = settle(deal, signed.books) catch problem { fail :in_signed_books(problem) }
+  books = corrected(signed.books, corrections)
+  after = settle(deal, books) catch problem { fail :in_corrected_books(problem) }
+
+  // Each side starts from the money that it really has, even if the signed sums were wrong.
+  underpaid_at_signing = before.company - signed.paid_to_company
+  company = supplement(signed.paid_to_company, after.company)
+  venue = supplement(before.venue + underpaid_at_signing, after.venue)
+
+  to_sign = Signed { paid_to_company: after.company, books }
+  payment = payment_for(company.change)
+  Reopening { payment, company, venue, underpaid_at_signing, before, after, to_sign }
+}
+
+pub spec fn reconciles(books: Books, company: Usd, venue: Usd) -> Bool {
+  company.units + venue.units + billed_cents(books.bills.values()) == takings_cents(books)
+}
+
+fn corrected(signed: Books, corrections: [Correction]) -> Books fails ReopenError {
+  claim if corrections.is_empty() { succeeds and identical(result, signed) }
+  claim if succeeds { keeps_bills(signed, result) }
+
+  var books = signed
+  for index, correction in corrections {
+    invariant keeps_bills(signed, books)
+    invariant index > 0 or identical(books, signed)
+
+    apply(edit books, correction) catch refusal { fail :in_correction(index, refusal) }
+  }
+
+  books
+}
+
+fn supplement(signed: Usd, revised: Usd) -> Supplement {
+  Supplement { signed, revised, change: revised - signed }
+}
+
+fn payment_for(company_change: Usd) -> Payment {
+  if company_change > 0 { return :venue_pays(company_change) }
+  if company_change < 0 { return :company_repays(-company_change) }
+  :nothing
+}

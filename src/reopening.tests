@@ -1,0 +1,74 @@
+import ./corrections { Canceled, NewBill, NewTakings }
+import ./deal { Cause }
+import ./money { Amount }
+import ./samples { march, sample_books, sample_deal }
+
+fn closing_night() -> Signed { Signed { paid_to_company: 36_000, books: sample_books() } }
+
+fn refunds(performance: Str, total: Amount) -> Correction {
+  :takings(NewTakings { performance, refunds: total })
+}
+
+fn canceled(performance: Str, cause: Cause) -> Correction {
+  :canceled(Canceled { performance, cause })
+}
+
+fn stagehands(amount: Amount, day: Int) -> Correction {
+  :new_bill(NewBill { bill: "overtime", category: "stagehands", amount, submitted: march(day) })
+}
+
+test "more refunds are shared, and the company repays its part" {
+  reopened = reopen(sample_deal(), closing_night(), [refunds("sat", 1_500)])
+  expect reopened.payment == :company_repays(700)
+  expect reopened.company == Supplement { signed: 36_000, revised: 35_300, change: -700 }
+  expect reopened.venue == Supplement { signed: 14_000, revised: 13_700, change: -300 }
+}
+
+test "a repayment stops at the guarantee" {
+  reopened = reopen(sample_deal(), closing_night(), [refunds("sat", 25_500)])
+  expect (reopened.before.basis, reopened.after.basis) == (:share, :guarantee)
+  expect reopened.payment == :company_repays(5_000)
+}
+
+test "a late stagehand bill changes only the venue's side" {
+  reopened = reopen(sample_deal(), closing_night(), [stagehands(800, 23)])
+  expect reopened.payment == :nothing
+  expect reopened.venue.change == -800
+}
+
+test "a night that's later ruled the venue's fault brings back its part of the guarantee" {
+  storm = [canceled("sat", :force_majeure), refunds("sat", 25_500)]
+  first = reopen(sample_deal(), closing_night(), storm)
+  expect first.payment == :company_repays(11_000)  // The bonus is lost too.
+
+  second = reopen(sample_deal(), first.to_sign, [canceled("sat", :venue)])
+  expect second.payment == :venue_pays(5_000)
+  expect reopen(sample_deal(), second.to_sign, []).payment == :nothing
+}
+
+test "a mistake in the signed payment is reported and made good" {
+  reopened = reopen(sample_deal(), Signed { ..closing_night(), paid_to_company: 35_900 }, [])
+  expect (reopened.underpaid_at_signing, reopened.payment) == (100, :venue_pays(100))
+  expect reopened.venue == Supplement { signed: 14_100, revised: 14_000, change: -100 }
+}
+
+test "the books only have to make sense after the last correction" {
+  sales = Correction.takings(NewTakings { performance: "sun", sales: 16_000 })
+  expect reopen(sample_deal(), closing_night(), [refunds("sun", 16_000), sales]).after.takings
+    == 45_000
+}
+
+test "a failure says where the problem is" {
+  expect reopen(
+    Deal { ..sample_deal(), performances: 4 },
+    closing_night(),
+    [],
+  ) fails :in_signed_books(:wrong_performance_count(4, 3))
+  expect reopen(sample_deal(), closing_night(), [
+    stagehands(1, 9),
+    stagehands(1, 9),
+  ]) fails :in_correction(1, :duplicate_bill("overtime"))
+  expect reopen(sample_deal(), closing_night(), [refunds("sun", 16_000)]) fails :in_corrected_books(
+    :refunds_exceed_sales("sun")
+  )
+}
