@@ -2,6 +2,7 @@
 
 pub module
 
+import json { Json }
 import time
 import ./books { Bill, Books, Performance }
 import ./deal { Attendance, Cause }
@@ -14,6 +15,8 @@ pub type Correction =
   | played(Played)
   | new_bill(NewBill)
   | reduced_bill(ReducedBill)
+
+pub Correction is Json { tag = :member("type") }
 
 // A figure that's left out stays as it was.
 pub data NewTakings {

@@ -2,6 +2,7 @@
 
 pub module
 
+import json { Json }
 import time
 import ./money { Amount, Percent }
 
@@ -17,6 +18,8 @@ pub data Deal {
   expenses: Map<Text, Category>,
   bonuses: List<Bonus> = [],
 }
+
+pub Deal is Json
 
 pub type PerformanceCount = Int where it >= 1
 pub type Attendance = Int where it >= 0

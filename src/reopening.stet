@@ -2,6 +2,7 @@
 
 pub module
 
+import json { Json }
 import ./books { Books }
 import ./corrections { Correction, Refusal, apply, keeps_bills }
 import ./deal { Deal }
@@ -12,6 +13,8 @@ import ./settlement { Payout, Settlement, guarantee_cents, payout_cents, settle,
 
 // The books that both parties signed, and all that the company has been paid for the run so far.
 pub data Signed { paid_to_company: Payout, books: Books }
+
+pub Signed is Json
 
 // One party's supplemental settlement. `change` is `revised` less `signed`.
 pub data Supplement { signed: Usd, revised: Usd, change: Usd }
@@ -30,6 +33,8 @@ pub data Reopening {
   after: Settlement,
   to_sign: Signed,  // where a later reopening starts, once the payment is made
 }
+
+pub Reopening is Json
 
 pub type ReopenError =
   | in_signed_books(Problem)
