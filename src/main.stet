@@ -6,16 +6,17 @@ import system
 import ./corrections { Correction }
 import ./deal { Deal }
 import ./reopening { Signed, reopen }
+import ./statement { statement }
 
 // Revises a signed show settlement, and prints a supplemental one for each party.
 data Options {
   deal: cli.File,
   signed: cli.File,
   corrections: cli.File,
-  print: Output = :json,  // every figure as JSON, or the SIGNED file for the next reopening
+  print: Output = :statement,  // signed is the SIGNED file for a later reopening
 }
 
-type Output = json | signed
+type Output = statement | json | signed
 
 Options is cli.Cli {
   deal as "DEAL", signed as "SIGNED", corrections as "CORRECTIONS", print as "--print"
@@ -46,6 +47,7 @@ fn run(options: Options) {
   }
 
   output = match options.print {
+    :statement => statement(deal, reopened)
     :json => json.pretty(json.encode(reopened)) + "\n"
     :signed => json.pretty(json.encode(reopened.to_sign)) + "\n"
   }

@@ -4,6 +4,7 @@ import server/scenarios { CommandResult, run_command, start_command, write_file 
 const example_deal: Str = embed "../example/deal.json"
 const example_signed: Str = embed "../example/signed.json"
 const example_corrections: Str = embed "../example/corrections.json"
+const example_statement: Str = embed "../example/statement.txt"
 
 fn with_example(scene: fn()) {
   scenarios.run(main, autostart: false, () => {
@@ -24,6 +25,12 @@ fn expect_refusal(file: Str, contents: Str, message: Str) {
     write_file(file, contents)
     expect run_command("deal signed corrections")
       == CommandResult { exit_code: 1, stderr: "reopen: {message}\n" }
+  })
+}
+
+test "the example's statement is printed by default" with scenarios {
+  with_example(() => {
+    expect run_command("deal signed corrections") == CommandResult { stdout: example_statement }
   })
 }
 

@@ -1,0 +1,39 @@
+import ./reopening { Signed, reopen }
+import ./samples { sample_books, sample_deal }
+import ./settlement { Payout }
+
+// The statement's lines, with single spaces between the columns. The right payout is 36,000.
+fn lines_after_paying(deal: Deal, paid_to_company: Payout) -> List<Text> {
+  reopened = reopen(deal, Signed { paid_to_company, books: sample_books() }, [])
+  statement(deal, reopened).lines().map(text => text.words().list().join(" "))
+}
+
+test "a correct settlement needs no payment" {
+  lines = lines_after_paying(sample_deal(), 36_000)
+  expect lines.last() == "No payment is due between Harbor Arts Center and Lantern Players."
+  expect not lines.any(text => text.contains("at signing"))
+}
+
+test "an overpayment has a line of its own, and is repaid" {
+  lines = lines_after_paying(sample_deal(), 37_250)
+  expect lines.has("Overpaid at signing 1,250.00 0.00 -1,250.00")
+  expect lines.last() == "Lantern Players repays Harbor Arts Center 1,250.00."
+}
+
+test "an underpayment has a line of its own, and is paid" {
+  lines = lines_after_paying(sample_deal(), 35_999.99)
+  expect lines.has("Underpaid at signing -0.01 0.00 0.01")
+  expect lines.last() == "Harbor Arts Center pays Lantern Players 0.01."
+}
+
+test "a percentage loses only the zeros after its point" {
+  expect lines_after_paying(Deal { ..sample_deal(), share: 100 }, 0)
+    .has("Share at 100% 50,000.00 50,000.00 0.00")
+  expect lines_after_paying(Deal { ..sample_deal(), share: 62.5 }, 0)
+    .has("Share at 62.5% 31,250.00 31,250.00 0.00")
+}
+
+test "a name can't add a line" {
+  forged = Deal { ..sample_deal(), show: "a\nb", company: "c\nd", venue: "e\nf" }
+  expect lines_after_paying(forged, 0).size == lines_after_paying(sample_deal(), 0).size
+}
