@@ -2,12 +2,14 @@
 
 pub module
 
+must not panic
+
 import json { Json }
 import ./books { Books }
 import ./corrections { Correction, Refusal, apply, keeps_bills }
 import ./deal { Deal }
 import ./expenses { billed_cents }
-import ./money { Usd }
+import ./money { Usd, max_amount }
 import ./problem { Problem, can_settle }
 import ./settlement { Payout, Settlement, guarantee_cents, payout_cents, settle, takings_cents }
 
@@ -110,7 +112,7 @@ pub fn reopen(deal: Deal, signed: Signed, corrections: [Correction]) -> Reopenin
   venue = supplement(before.venue + underpaid_at_signing, after.venue)
 
   to_sign = Signed { paid_to_company: after.company, books }
-  payment = payment_for(company.change)
+  payment = payment_for(signed.paid_to_company, after.company)
   Reopening { payment, company, venue, underpaid_at_signing, before, after, to_sign }
 }
 
@@ -133,12 +135,16 @@ fn corrected(signed: Books, corrections: [Correction]) -> Books fails ReopenErro
   books
 }
 
-fn supplement(signed: Usd, revised: Usd) -> Supplement {
+// What a party is left with. The venue's worst case is no takings, the largest payout and the
+// largest bills.
+type Position = Usd where max_amount * -3 <= it <= max_amount * 2
+
+fn supplement(signed: Position, revised: Position) -> Supplement {
   Supplement { signed, revised, change: revised - signed }
 }
 
-fn payment_for(company_change: Usd) -> Payment {
-  if company_change > 0 { return :venue_pays(company_change) }
-  if company_change < 0 { return :company_repays(-company_change) }
+fn payment_for(paid: Payout, owed: Payout) -> Payment {
+  if owed > paid { return :venue_pays(owed - paid) }
+  if owed < paid { return :company_repays(paid - owed) }
   :nothing
 }

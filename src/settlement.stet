@@ -3,7 +3,7 @@
 pub module
 
 import ./books { Books, Performance }
-import ./deal { Attendance, Deal }
+import ./deal { Attendance, Bonus, Deal }
 import ./expenses { Expenses, allowed_cents, billed_cents, split_expenses }
 import ./guarantee { kept_parts, surviving_guarantee }
 import ./money { Amount, Usd, max_amount, percent_of }
@@ -87,8 +87,8 @@ pub fn settle(deal: Deal, books: Books) -> Settlement fails Problem {
   guarantee = surviving_guarantee(deal.guarantee, deal.cancellation, performances)
   basis: Basis = if share > guarantee { :share } else { :guarantee }
 
-  attendance = performances.sum(counted_attendance)
-  bonuses = deal.bonuses.sum(bonus => if attendance >= bonus.attendance { bonus.amount } else { 0 })
+  attendance = total_attendance(performances)
+  bonuses = earned_bonuses(deal.bonuses, attendance)
 
   company = max(guarantee, share) + bonuses
   venue = takings - expenses.total.billed() - company
@@ -96,6 +96,29 @@ pub fn settle(deal: Deal, books: Books) -> Settlement fails Problem {
 }
 
 // A canceled performance has no audience, whatever was recorded for it.
-fn counted_attendance(performance: Performance) -> Int {
-  if performance.canceled is none { performance.attendance } else { 0 }
+fn total_attendance(performances: [Performance]) -> Attendance {
+  proved require performances.sum(night => night.attendance) <= Int.max_value()
+
+  claim result
+    == performances.sum(night => if night.canceled is none { night.attendance } else { 0 })
+
+  var total = 0
+  for at, performance in performances {
+    invariant 0 <= total <= performances[..at].sum(night => night.attendance)
+
+    if performance.canceled is none { total += performance.attendance }
+  }
+
+  total
+}
+
+fn earned_bonuses(bonuses: [Bonus], attendance: Attendance) -> Amount {
+  proved require bonuses.sum(bonus => bonus.amount.units) <= max_amount.units
+
+  proof sum_le(
+    bonuses,
+    bonus => if attendance >= bonus.attendance { bonus.amount.units } else { 0 },
+    bonus => bonus.amount.units,
+  )
+  bonuses.sum(bonus => if attendance >= bonus.attendance { bonus.amount } else { 0 })
 }

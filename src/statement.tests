@@ -1,5 +1,9 @@
+import ./books { Books, Performance }
+import ./corrections { NewBill, NewTakings, Played }
+import ./deal { Bonus }
+import ./money { max_amount }
 import ./reopening { Signed, reopen }
-import ./samples { sample_books, sample_deal }
+import ./samples { march, sample_books, sample_deal }
 import ./settlement { Payout }
 
 // The statement's lines, with single spaces between the columns. The right payout is 36,000.
@@ -36,4 +40,25 @@ test "a percentage loses only the zeros after its point" {
 test "a name can't add a line" {
   forged = Deal { ..sample_deal(), show: "a\nb", company: "c\nd", venue: "e\nf" }
   expect lines_after_paying(forged, 0).size == lines_after_paying(sample_deal(), 0).size
+}
+
+test "the widest swing that the limits allow is printed exactly" {
+  var deal = Deal { ..sample_deal(), guarantee: max_amount, share: 0 }
+  deal.bonuses = [Bonus { attendance: Int.max_value(), amount: max_amount }]
+  deal.performances = 1
+  night = Performance { sales: max_amount, attendance: 0, canceled: :company }
+  books = Books { performances: Map.of_pairs([("fri", night)]), bills: Map() }
+  reopened = reopen(deal, Signed { paid_to_company: 0, books }, [
+    :played(Played { performance: "fri", attendance: Int.max_value() }),
+    :takings(NewTakings { performance: "fri", refunds: max_amount }),
+    :new_bill(NewBill {
+      bill: "all",
+      category: "ticketing",
+      amount: max_amount,
+      submitted: march(1),
+    }),
+  ])
+
+  expect reopened.payment == :venue_pays(max_amount * 2)
+  expect statement(deal, reopened).contains("-40,000,000,000,000,000.00")
 }
