@@ -1,0 +1,50 @@
+#!/usr/bin/env python3
+"""Reopens a run that's far larger than any real one, through each of the command's outputs."""
+import json
+import os
+import subprocess
+import sys
+
+# The number of performances, of expense categories, of signed bills and of each kind of correction.
+COUNT = int(sys.argv[1]) if len(sys.argv) > 1 else 50_000
+names = [str(number) for number in range(COUNT)]
+
+
+def save(path, value):
+    with open(path, "w") as file:
+        json.dump(value, file)
+
+
+def reopen(output):
+    command = [os.environ["PROGRAM"], "deal", "signed", "corrections", "--print", output]
+    return subprocess.run(command, check=True, stdout=subprocess.PIPE, text=True).stdout
+
+
+def bill(category, amount):
+    return {"category": category, "amount": amount, "submitted": "2026-03-01"}
+
+
+save("deal", {
+    "show": "Show", "company": "Company", "venue": "Venue",
+    "performances": COUNT, "guarantee": 100 * COUNT, "share": 50,
+    "cancellation": {"venue": 100, "company": 0, "force_majeure": 50},
+    "expense_deadline": "2026-03-22",
+    "expenses": {name: {"cap": 120} for name in names},
+})
+save("signed", {
+    "paid_to_company": 450 * COUNT,
+    "books": {
+        "performances": {name: {"sales": 1000, "attendance": 10} for name in names},
+        "bills": {name: bill(name, 100) for name in names},
+    },
+})
+save("corrections",
+     [{"type": "takings", "performance": name, "refunds": 80} for name in names]
+     + [{"type": "new_bill", "bill": f"new {name}", **bill(name, 50)} for name in names])
+
+# For each performance, the company now gets half of 920 - 120, and the bills are 150.
+reopened = json.loads(reopen("json"))
+assert reopened["payment"] == {"company_repays": 50 * COUNT}
+assert reopened["venue"]["revised"] == 370 * COUNT
+assert json.loads(reopen("signed")) == reopened["to_sign"]
+assert reopen("statement").endswith(f"Company repays Venue {50 * COUNT:,}.00.\n")
