@@ -17,13 +17,9 @@ pub fn statement(deal: Deal, reopened: Reopening) -> Text {
   comparison =
     heading + basis_rows(deal, reopened) + company_rows(deal, reopened) + venue_rows(deal, reopened)
 
-  sections = [
-    line("Supplemental settlement: {deal.show}"),
-    columns(comparison),
-    columns(expense_rows(deal, reopened)),
-    line(payment_sentence(deal, reopened.payment)),
-  ]
-
+  var sections: List<Text> = [line("Supplemental settlement: {deal.show}"), columns(comparison)]
+  if not deal.expenses.is_empty() { sections.push(columns(expense_rows(deal, reopened))) }
+  sections.push(line(payment_sentence(deal, reopened.payment)))
   sections.join("\n")
 }
 

@@ -37,6 +37,12 @@ test "a percentage loses only the zeros after its point" {
     .has("Share at 62.5% 31,250.00 31,250.00 0.00")
 }
 
+test "a deal with no expenses has no table of them" {
+  deal = Deal { ..sample_deal(), expenses: Map() }
+  signed = Signed { paid_to_company: 0, books: Books { ..sample_books(), bills: Map() } }
+  expect not statement(deal, reopen(deal, signed, [])).contains("Revised expenses")
+}
+
 test "a name can't add a line" {
   forged = Deal { ..sample_deal(), show: "a\nb", company: "c\nd", venue: "e\nf" }
   expect lines_after_paying(forged, 0).size == lines_after_paying(sample_deal(), 0).size
