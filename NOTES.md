@@ -27,3 +27,17 @@ Each is followed by what the library does today.
 5. Nothing is paid twice: what was already paid and the supplemental payment add up to the revised
    payout, and no bill is counted twice.
 6. A correction changes only what it names, and one that can't be applied is refused, never skipped.
+
+## Other rules that a user would notice
+
+- If the share equals the guarantee, the basis is reported as the guarantee.
+- A bill submitted on the day of the deadline is on time. A late one uses up none of its cap.
+- A bill's submission date is taken as the manager gives it. To mend a wrong date or category,
+  reduce the bill to 0 and add it again under a new name.
+- A bill in a category that the deal doesn't list is refused. To have the venue bear it, list the
+  category with a cap of 0.
+- Canceling a performance refunds nothing by itself. Its unrefunded sales still count as takings.
+- Refunds may exceed a performance's sales between two corrections, but not after the last one.
+- Half a cent of the share is rounded up, to the company.
+- No amount that's entered is negative. Neither an amount nor the total of the sales, the bills or
+  the bonuses may exceed 10,000,000,000,000,000.00, which keeps every sum within 64 bits.
