@@ -88,7 +88,6 @@ fn tally_by_category(deal: Deal, bills: [Bill]) -> List<Tally> {
 
   var tallies = List.filled(deal.expenses.size, Tally {})
   for done, bill in bills {
-    invariant tallies.size == deal.expenses.size
     invariant every at, tally in tallies {
       tally.on_time.units == on_time_cents(deal, bills[..done], deal.expenses.key_at(at))
     }

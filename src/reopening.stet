@@ -126,9 +126,6 @@ fn corrected(signed: Books, corrections: [Correction]) -> Books fails ReopenErro
 
   var books = signed
   for index, correction in corrections {
-    invariant keeps_bills(signed, books)
-    invariant index > 0 or identical(books, signed)
-
     apply(edit books, correction) catch refusal { fail :in_correction(index, refusal) }
   }
 

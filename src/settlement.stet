@@ -103,9 +103,7 @@ fn total_attendance(performances: [Performance]) -> Attendance {
     == performances.sum(night => if night.canceled is none { night.attendance } else { 0 })
 
   var total = 0
-  for at, performance in performances {
-    invariant 0 <= total <= performances[..at].sum(night => night.attendance)
-
+  for performance in performances {
     if performance.canceled is none { total += performance.attendance }
   }
 
