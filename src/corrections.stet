@@ -81,7 +81,100 @@ pub spec fn keeps_bills(before: Books, after: Books) -> Bool {
   }
 }
 
+// The name of the performance or the bill that a correction is about.
+pub spec fn subject(correction: Correction) -> Text {
+  match correction {
+    :takings(change) => change.performance
+    :canceled(change) => change.performance
+    :played(change) => change.performance
+    :new_bill(change) => change.bill
+    :reduced_bill(change) => change.bill
+  }
+}
+
+// Why a correction has to be refused, given what the books hold under its subject's name.
+pub spec fn refusal_for(
+  correction: Correction,
+  performance: Performance?,
+  bill: Bill?,
+) -> Refusal? {
+  name = subject(correction)
+  match correction {
+    :takings(_) | :canceled(_) | :played(_) => if performance is none {
+      :unknown_performance(name)
+    } else {
+      none
+    }
+    :new_bill(_) => if bill is none { none } else { :duplicate_bill(name) }
+    :reduced_bill(change) => {
+      was = bill else return :unknown_bill(name)
+      if change.amount <= was.amount { none } else { :bill_raised(name) }
+    }
+  }
+}
+
+// What a correction that's accepted leaves under a performance's name.
+pub spec fn performance_after(
+  correction: Correction,
+  name: Text,
+  entry: Performance?,
+) -> Performance? {
+  if not names_performance(correction, name) { return entry }
+  was = try entry
+  match correction {
+    :takings(change) => Performance {
+      sales: change.sales else was.sales,
+      refunds: change.refunds else was.refunds,
+      attendance: change.attendance else was.attendance,
+      canceled: was.canceled,
+    }
+    :canceled(change) => Performance { ..was, canceled: change.cause }
+    :played(change) => Performance { ..was, attendance: change.attendance, canceled: none }
+    :new_bill(_) | :reduced_bill(_) => was
+  }
+}
+
+pub spec fn as_bill(new: NewBill) -> Bill {
+  Bill { category: new.category, amount: new.amount, submitted: new.submitted }
+}
+
+// What a correction that's accepted leaves under a bill's name.
+pub spec fn bill_after(correction: Correction, name: Text, entry: Bill?) -> Bill? {
+  if not names_bill(correction, name) { return entry }
+  match correction {
+    :new_bill(new) => as_bill(new)
+    :reduced_bill(change) => {
+      was = try entry
+      Bill { ..was, amount: change.amount }
+    }
+    :takings(_) | :canceled(_) | :played(_) => entry
+  }
+}
+
 pub fn apply(edit books: Books, correction: Correction) fails Refusal {
+  spec named = subject(correction)
+  spec due =
+    refusal_for(correction, (old books).performances.get(named), (old books).bills.get(named))
+
+  // It's refused exactly when it has to be, and for the right reason.
+  claim succeeds == (due is none)
+  claim if fails refusal { due == refusal }
+
+  // It sets every figure that it gives, and keeps the others.
+  claim if succeeds {
+    every name: Text {
+      books.performances.get(name)
+        == performance_after(correction, name, (old books).performances.get(name))
+    }
+  }
+
+  claim if succeeds {
+    every name: Text {
+      books.bills.get(name) == bill_after(correction, name, (old books).bills.get(name))
+    }
+  }
+
+  // Whatever the rules above say, it does none of these harms.
   claim if fails { identical(books, old books) }
   claim keeps_bills(old books, books)
   claim if correction is :new_bill(new) { fails == (old books).bills.has(new.bill) }

@@ -20,6 +20,13 @@ test "corrected takings replace the figures that are given, and keep the others"
     == Performance { sales: 26_000, refunds: 500, attendance: 0 }
 }
 
+test "correcting a canceled night's takings leaves it canceled" {
+  storm = Correction.canceled(Canceled { performance: "sun", cause: :force_majeure })
+  recount = Correction.takings(NewTakings { performance: "sun", attendance: 10 })
+  expect corrected([storm, recount]).performances["sun"]
+    == Performance { sales: 15_000, attendance: 10, canceled: :force_majeure }
+}
+
 test "the last ruling on a performance stands" {
   storm = Correction.canceled(Canceled { performance: "sun", cause: :force_majeure })
   roof = Correction.canceled(Canceled { performance: "sun", cause: :venue })
