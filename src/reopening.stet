@@ -11,6 +11,7 @@ import ./deal { Deal }
 import ./expenses { billed_cents }
 import ./money { Usd, max_amount }
 import ./problem { Problem, can_settle }
+import ./replay { is_first_refused, is_replay, none_refused }
 import ./settlement { Payout, Settlement, guarantee_cents, payout_cents, settle, takings_cents }
 
 // The books that both parties signed, and all that the company has been paid for the run so far.
@@ -68,10 +69,20 @@ pub fn reopen(deal: Deal, signed: Signed, corrections: [Correction]) -> Reopenin
     fails ReopenError {
   claim succeeds
     == (can_settle(deal, signed.books)
-      and corrected(signed.books, corrections) succeeds
+      and none_refused(signed.books, corrections)
       and can_settle(deal, corrected(signed.books, corrections)))
   claim if succeeds {
     identical(result.to_sign.books, corrected(signed.books, corrections))
+  }
+
+  // No correction is skipped: each is applied in its turn, or else the first bad one is named.
+  claim if succeeds {
+    is_replay(signed.books, corrections, result.to_sign.books)
+      and keeps_bills(signed.books, result.to_sign.books)
+  }
+
+  claim if fails :in_correction(index, refusal) {
+    is_first_refused(signed.books, corrections, index, refusal)
   }
 
   // The company ends up with exactly its revised payout, and that covers the guarantee.
@@ -122,10 +133,20 @@ pub spec fn reconciles(books: Books, company: Usd, venue: Usd) -> Bool {
 
 fn corrected(signed: Books, corrections: [Correction]) -> Books fails ReopenError {
   claim if corrections.is_empty() { succeeds and identical(result, signed) }
-  claim if succeeds { keeps_bills(signed, result) }
+  claim succeeds == none_refused(signed, corrections)
+  claim if succeeds {
+    is_replay(signed, corrections, result) and keeps_bills(signed, result)
+  }
+
+  claim if fails error {
+    error is :in_correction(at, reason) and is_first_refused(signed, corrections, at, reason)
+  }
 
   var books = signed
   for index, correction in corrections {
+    invariant is_replay(signed, corrections[..index], books)
+    invariant none_refused(signed, corrections[..index])
+
     apply(edit books, correction) catch refusal { fail :in_correction(index, refusal) }
   }
 

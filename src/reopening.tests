@@ -1,4 +1,4 @@
-import ./corrections { Canceled, NewBill, NewTakings }
+import ./corrections { Canceled, NewBill, NewTakings, ReducedBill }
 import ./deal { Cause }
 import ./money { Amount }
 import ./samples { march, sample_books, sample_deal }
@@ -56,6 +56,18 @@ test "the books only have to make sense after the last correction" {
   sales = Correction.takings(NewTakings { performance: "sun", sales: 16_000 })
   expect reopen(sample_deal(), closing_night(), [refunds("sun", 16_000), sales]).after.takings
     == 45_000
+}
+
+test "a correction sees the ones before it, and the first bad one is reported" {
+  reduced = Correction.reduced_bill(ReducedBill { bill: "overtime", amount: 100 })
+  added = stagehands(800, 9)
+  expect reopen(sample_deal(), closing_night(), [added, reduced]).payment == :company_repays(70)
+
+  out_of_order = [reduced, added, added]
+  expect reopen(sample_deal(), closing_night(), out_of_order) fails :in_correction(
+    0,
+    :unknown_bill("overtime"),
+  )
 }
 
 test "a failure says where the problem is" {
