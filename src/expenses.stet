@@ -31,6 +31,13 @@ pub spec fn on_time_cents(deal: Deal, bills: [Bill], category: Text) -> Int {
   })
 }
 
+pub spec fn late_cents_in(deal: Deal, bills: [Bill], category: Text) -> Int {
+  bills.sum(bill => {
+    is_late = bill.submitted > deal.expense_deadline
+    if is_late and bill.category == category { bill.amount.units } else { 0 }
+  })
+}
+
 pub spec fn within_cap(cents: Int, category: Category) -> Int {
   if category.cap is some(cap) { min(cents, cap.units) } else { cents }
 }
@@ -40,14 +47,38 @@ pub spec fn allowed_cents(deal: Deal, bills: [Bill]) -> Int {
   categories.sum(entry => within_cap(on_time_cents(deal, bills, entry.key), entry.value))
 }
 
+// The totals are those of the bills, and so is the line for each of the deal's categories.
+pub spec fn is_breakdown_of(expenses: Expenses, deal: Deal, bills: [Bill]) -> Bool {
+  expenses.total.allowed.units == allowed_cents(deal, bills)
+    and expenses.total.late.units == late_cents(deal, bills)
+    and expenses.total.billed().units == billed_cents(bills)
+    and expenses.by_category.size == deal.expenses.size
+    and (every at, line in expenses.by_category { is_line_for(line, deal, bills, at) })
+    and adds_up_to(expenses.by_category, expenses.total)
+}
+
+// `at` is the category's position in the deal.
+pub spec fn is_line_for(line: CategorySplit, deal: Deal, bills: [Bill], at: Int) -> Bool {
+  entry = deal.expenses.entry_list().get(at) else return false
+  on_time = on_time_cents(deal, bills, entry.key)
+  line.category == entry.key
+    and line.split.allowed.units == within_cap(on_time, entry.value)
+    and line.split.over_cap.units == on_time - within_cap(on_time, entry.value)
+    and line.split.late.units == late_cents_in(deal, bills, entry.key)
+}
+
+pub spec fn adds_up_to(lines: [CategorySplit], total: Split) -> Bool {
+  lines.sum(line => line.split.allowed.units) == total.allowed.units
+    and lines.sum(line => line.split.over_cap.units) == total.over_cap.units
+    and lines.sum(line => line.split.late.units) == total.late.units
+}
+
 // A late bill uses up none of its category's cap, so the order of the bills doesn't matter.
 internal fn split_expenses(deal: Deal, bills: [Bill]) -> Expenses {
   proved require bills.all(bill => deal.expenses.has(bill.category))
   proved require billed_cents(bills) <= max_amount.units
 
-  claim result.total.allowed.units == allowed_cents(deal, bills)
-  claim result.total.late.units == late_cents(deal, bills)
-  claim result.total.billed().units == billed_cents(bills)
+  claim is_breakdown_of(result, deal, bills)
 
   categories = deal.expenses.entry_list()
   tallies = tally_by_category(deal, bills)
@@ -58,6 +89,9 @@ internal fn split_expenses(deal: Deal, bills: [Bill]) -> Expenses {
     invariant total.late.units == tallies[..at].sum(tally => tally.late.units)
     invariant total.allowed.units + total.over_cap.units
       == tallies[..at].sum(tally => tally.on_time.units)
+    invariant by_category.size == at
+    invariant every done, line in by_category { is_line_for(line, deal, bills, done) }
+    invariant adds_up_to(by_category, total)
 
     Tally { on_time, late } = tallies[at]
     allowed = min(on_time, entry.value.cap else on_time)
@@ -81,6 +115,7 @@ fn tally_by_category(deal: Deal, bills: [Bill]) -> List<Tally> {
   claim result.size == deal.expenses.size
   claim every at, tally in result {
     tally.on_time.units == on_time_cents(deal, bills, deal.expenses.key_at(at))
+      and tally.late.units == late_cents_in(deal, bills, deal.expenses.key_at(at))
   }
 
   claim result.sum(tally => tally.late.units) == late_cents(deal, bills)
@@ -90,6 +125,7 @@ fn tally_by_category(deal: Deal, bills: [Bill]) -> List<Tally> {
   for done, bill in bills {
     invariant every at, tally in tallies {
       tally.on_time.units == on_time_cents(deal, bills[..done], deal.expenses.key_at(at))
+        and tally.late.units == late_cents_in(deal, bills[..done], deal.expenses.key_at(at))
     }
 
     invariant tallies.sum(tally => tally.late.units) == late_cents(deal, bills[..done])

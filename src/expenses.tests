@@ -28,3 +28,9 @@ test "room under one cap isn't lent to another, and every category is listed" {
     ("ticketing", Split { allowed: 99_000, over_cap: 0, late: 0 }),
   ]
 }
+
+test "a late bill is listed under its own category" {
+  bills = [bill("ticketing", 30, 23), bill("stagehands", 7_000, 31), bill("ticketing", 5, 24)]
+  expect split_expenses(sample_deal(), bills).by_category.map(line => line.split.late)
+    == [7_000, 0, 35]
+}
