@@ -12,7 +12,9 @@ import ./expenses { billed_cents }
 import ./money { Usd, max_amount }
 import ./problem { Problem, can_settle }
 import ./replay { is_first_refused, is_replay, none_refused }
-import ./settlement { Payout, Settlement, guarantee_cents, payout_cents, settle, takings_cents }
+import ./settlement {
+  Payout, Settlement, guarantee_cents, is_settlement_of, payout_cents, settle, takings_cents,
+}
 
 // The books that both parties signed, and all that the company has been paid for the run so far.
 pub data Signed { paid_to_company: Payout, books: Books }
@@ -104,6 +106,19 @@ pub fn reopen(deal: Deal, signed: Signed, corrections: [Correction]) -> Reopenin
   claim if succeeds {
     result.company.change.units == result.company.revised.units - result.company.signed.units
       and result.venue.change.units == result.venue.revised.units - result.venue.signed.units
+  }
+
+  // Who pays is never left to the sign of the amount.
+  claim if succeeds and result.payment is :venue_pays(amount) | :company_repays(amount) {
+    amount > 0
+  }
+
+  // The statement is printed from these.
+  claim if succeeds {
+    is_settlement_of(result.before, deal, signed.books)
+      and is_settlement_of(result.after, deal, result.to_sign.books)
+      and result.underpaid_at_signing.units
+        == payout_cents(deal, signed.books) - signed.paid_to_company.units
   }
 
   // A settlement that's right, and has no corrections, moves no money.

@@ -4,7 +4,7 @@ pub module
 
 import ./books { Books, Performance }
 import ./deal { Attendance, Bonus, Deal }
-import ./expenses { Expenses, allowed_cents, billed_cents, split_expenses }
+import ./expenses { Expenses, allowed_cents, billed_cents, is_breakdown_of, split_expenses }
 import ./guarantee { kept_parts, surviving_guarantee }
 import ./money { Amount, Usd, max_amount, percent_of }
 import ./problem { Problem, can_settle, find_problem }
@@ -43,38 +43,37 @@ pub spec fn share_cents(deal: Deal, books: Books) -> Int {
   (net * deal.share.units + 5_000) / 10_000
 }
 
-pub spec fn bonus_cents(deal: Deal, books: Books) -> Int {
+pub spec fn audience(books: Books) -> Int {
   nights = books.performances.values()
-  audience = nights.sum(night => if night.canceled is none { night.attendance } else { 0 })
-  deal.bonuses.sum(bonus => if audience >= bonus.attendance { bonus.amount.units } else { 0 })
+  nights.sum(night => if night.canceled is none { night.attendance } else { 0 })
+}
+
+pub spec fn bonus_cents(deal: Deal, books: Books) -> Int {
+  attended = audience(books)
+  deal.bonuses.sum(bonus => if attended >= bonus.attendance { bonus.amount.units } else { 0 })
 }
 
 pub spec fn payout_cents(deal: Deal, books: Books) -> Int {
   max(guarantee_cents(deal, books), share_cents(deal, books)) + bonus_cents(deal, books)
 }
 
+// Every figure in the settlement is the one that the deal and the books give.
+pub spec fn is_settlement_of(settled: Settlement, deal: Deal, books: Books) -> Bool {
+  bills = books.bills.values()
+  settled.takings.units == takings_cents(books)
+    and is_breakdown_of(settled.expenses, deal, bills)
+    and settled.attendance == audience(books)
+    and settled.guarantee.units == guarantee_cents(deal, books)
+    and settled.share.units == share_cents(deal, books)
+    and (settled.basis == :share) == (share_cents(deal, books) > guarantee_cents(deal, books))
+    and settled.bonuses.units == bonus_cents(deal, books)
+    and settled.company.units == payout_cents(deal, books)
+    and settled.company.units + settled.venue.units + billed_cents(bills) == takings_cents(books)
+}
+
 pub fn settle(deal: Deal, books: Books) -> Settlement fails Problem {
   claim succeeds == can_settle(deal, books)
-  claim if succeeds { result.company.units == payout_cents(deal, books) }
-  claim if succeeds {
-    (result.basis == :share) == (share_cents(deal, books) > guarantee_cents(deal, books))
-  }
-
-  // Every cent of the takings goes to the company, the venue or a bill.
-  claim if succeeds {
-    result.company.units + result.venue.units + billed_cents(books.bills.values())
-      == takings_cents(books)
-  }
-
-  // The figures that are reported are the ones that the payout comes from.
-  claim if succeeds {
-    result.takings.units == takings_cents(books)
-      and result.expenses.total.allowed.units == allowed_cents(deal, books.bills.values())
-      and result.expenses.total.billed().units == billed_cents(books.bills.values())
-      and result.guarantee.units == guarantee_cents(deal, books)
-      and result.share.units == share_cents(deal, books)
-      and result.bonuses.units == bonus_cents(deal, books)
-  }
+  claim if succeeds { is_settlement_of(result, deal, books) }
 
   if find_problem(deal, books) is some(problem) { fail problem }
 
