@@ -41,9 +41,27 @@ pub spec fn can_settle(deal: Deal, books: Books) -> Bool {
     and performances.sum(performance => performance.attendance) <= Int.max_value()
 }
 
+// What the problem says is true of this deal and these books.
+pub spec fn has_problem(deal: Deal, books: Books, problem: Problem) -> Bool {
+  performances = books.performances.values()
+  match problem {
+    :wrong_performance_count(scheduled, listed) =>
+      scheduled == deal.performances and listed == performances.size and listed != scheduled
+    :refunds_exceed_sales(name) =>
+      books.performances.get(name) is some(night) and night.refunds > night.sales
+    :unknown_category(name, category) =>
+      books.bills.get(name)?.category == category and not deal.expenses.has(category)
+    :too_large(:sales) => performances.sum(night => night.sales.units) > max_amount.units
+    :too_large(:bills) => books.bills.values().sum(bill => bill.amount.units) > max_amount.units
+    :too_large(:bonuses) => deal.bonuses.sum(bonus => bonus.amount.units) > max_amount.units
+    :too_large(:attendance) => performances.sum(night => night.attendance) > Int.max_value()
+  }
+}
+
 // Returns the first thing that would make a settlement wrong.
 internal fn find_problem(deal: Deal, books: Books) -> Problem? {
   claim (result is none) == can_settle(deal, books)
+  claim if result is some(problem) { has_problem(deal, books, problem) }
 
   performances = books.performances.values()
   bills = books.bills.values()

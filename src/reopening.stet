@@ -10,7 +10,7 @@ import ./corrections { Correction, Refusal, apply, keeps_bills }
 import ./deal { Deal }
 import ./expenses { billed_cents }
 import ./money { Usd, max_amount }
-import ./problem { Problem, can_settle }
+import ./problem { Problem, can_settle, has_problem }
 import ./replay { is_first_refused, is_replay, none_refused }
 import ./settlement {
   Payout, Settlement, guarantee_cents, is_settlement_of, payout_cents, settle, takings_cents,
@@ -69,6 +69,8 @@ pub spec fn received_cents(signed: Signed, payment: Payment) -> Int {
 // or the call fails.
 pub fn reopen(deal: Deal, signed: Signed, corrections: [Correction]) -> Reopening
     fails ReopenError {
+  claim never panics
+  claim terminates
   claim succeeds
     == (can_settle(deal, signed.books)
       and none_refused(signed.books, corrections)
@@ -85,6 +87,13 @@ pub fn reopen(deal: Deal, signed: Signed, corrections: [Correction]) -> Reopenin
 
   claim if fails :in_correction(index, refusal) {
     is_first_refused(signed.books, corrections, index, refusal)
+  }
+
+  // A problem is blamed on the books that have it.
+  claim if fails :in_signed_books(reason) { has_problem(deal, signed.books, reason) }
+  claim if fails :in_corrected_books(reason) {
+    can_settle(deal, signed.books)
+      and has_problem(deal, corrected(signed.books, corrections), reason)
   }
 
   // The company ends up with exactly its revised payout, and that covers the guarantee.

@@ -7,7 +7,7 @@ import ./deal { Attendance, Bonus, Deal }
 import ./expenses { Expenses, allowed_cents, billed_cents, is_breakdown_of, split_expenses }
 import ./guarantee { kept_parts, surviving_guarantee }
 import ./money { Amount, Usd, max_amount, percent_of }
-import ./problem { Problem, can_settle, find_problem }
+import ./problem { Problem, can_settle, find_problem, has_problem }
 
 // Which of the two the company is paid. The guarantee wins a tie.
 pub type Basis = guarantee | share
@@ -72,8 +72,11 @@ pub spec fn is_settlement_of(settled: Settlement, deal: Deal, books: Books) -> B
 }
 
 pub fn settle(deal: Deal, books: Books) -> Settlement fails Problem {
+  claim never panics
+  claim terminates
   claim succeeds == can_settle(deal, books)
   claim if succeeds { is_settlement_of(result, deal, books) }
+  claim if fails reason { has_problem(deal, books, reason) }
 
   if find_problem(deal, books) is some(problem) { fail problem }
 
