@@ -3,12 +3,17 @@
 
 pub module
 
+part bill_lemmas
+
 import ./books { Bill, Books }
+import ./corrections { Correction, NewBill, as_bill }
 import ./deal { Deal }
-import ./expenses { allowed_cents, on_time_cents, within_cap }
+import ./expenses { allowed_cents, billed_cents, on_time_cents, within_cap }
 import ./guarantee { kept_parts }
 import ./problem { can_settle }
-import ./settlement { payout_cents, settle }
+import ./reopening { Reopening, Signed, reopen }
+import ./replay { is_replay, none_refused, refusal_after, replayed_bill, replayed_performance }
+import ./settlement { bonus_cents, guarantee_cents, payout_cents, settle, takings_cents }
 
 // The payout is at least the exact, unrounded guarantee that survives. Both sides are multiplied
 // out, so that there's no division.
@@ -30,9 +35,10 @@ pub proof fn the_venues_fault_costs_no_guarantee(deal: Deal, books: Books) {
   prove kept_parts(deal.cancellation, books.performances.values()) == 10_000 * deal.performances
 }
 
+// The books are the same but for one more bill, wherever it's listed.
 pub spec fn adds_bill(before: Books, after: Books, bill: Bill) -> Bool {
-  identical(after.performances, before.performances)
-    and after.bills.values() == before.bills.values() + [bill]
+  after.performances == before.performances
+    and is_permutation(after.bills.values(), before.bills.values() + [bill])
 }
 
 pub proof fn a_late_bill_costs_the_company_nothing(
@@ -46,7 +52,7 @@ pub proof fn a_late_bill_costs_the_company_nothing(
 
   claim payout_cents(deal, after) == payout_cents(deal, before)
 
-  prove allowed_cents(deal, after.bills.values()) == allowed_cents(deal, before.bills.values())
+  a_bill_changes_only_its_category(deal, before, after, bill)
 }
 
 pub proof fn a_bill_past_the_cap_costs_the_company_nothing(
@@ -61,5 +67,44 @@ pub proof fn a_bill_past_the_cap_costs_the_company_nothing(
 
   claim payout_cents(deal, after) == payout_cents(deal, before)
 
-  prove allowed_cents(deal, after.bills.values()) == allowed_cents(deal, before.bills.values())
+  a_bill_changes_only_its_category(deal, before, after, bill)
+}
+
+// The company's side of the two reopenings is the same, and the venue has `cents` less in `actual`.
+pub spec fn venue_alone_bears(cents: Int, baseline: Reopening, actual: Reopening) -> Bool {
+  actual.payment == baseline.payment
+    and actual.company == baseline.company
+    and actual.venue.revised.units == baseline.venue.revised.units - cents
+}
+
+// How much of a category's cap the bills leave unused. It's none if the category has no cap.
+pub spec fn room_cents(deal: Deal, books: Books, category: Text) -> Int? {
+  cap = try deal.expenses.get(category)?.cap
+  max(cap.units - on_time_cents(deal, books.bills.values(), category), 0)
+}
+
+// Compares a reopening with one that leaves out a new bill, wherever that is among the corrections.
+pub proof fn a_new_bill_thats_late_or_past_the_cap_falls_on_the_venue(
+  deal: Deal,
+  signed: Signed,
+  corrections: [Correction],
+  at: Int,
+  new: NewBill,
+) {
+  require corrections.get(at) == :new_bill(new)
+  require reopen(deal, signed, corrections) succeeds
+  require reopen(deal, signed, corrections.without(at)) succeeds
+
+  spec actual = reopen(deal, signed, corrections)
+  spec unbilled = reopen(deal, signed, corrections.without(at))
+  spec before = unbilled.to_sign.books
+  spec after = actual.to_sign.books
+
+  claim adds_bill(before, after, as_bill(new))
+  claim if new.submitted > deal.expense_deadline or room_cents(deal, before, new.category) == 0 {
+    venue_alone_bears(new.amount.units, unbilled, actual)
+  }
+
+  leaving_out_a_new_bill(signed.books, corrections, at, new, before, after)
+  a_bill_changes_only_its_category(deal, before, after, as_bill(new))
 }

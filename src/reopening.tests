@@ -36,6 +36,17 @@ test "a late stagehand bill changes only the venue's side" {
   expect reopened.venue.change == -800
 }
 
+test "a bill that's late or past the cap costs the company nothing, wherever it's entered" {
+  var corrections: List<Correction> = [refunds("sat", 1_500), stagehands(1_000, 9)]
+  submitted = march(each(1, 23))
+  corrections.insert(
+    each(0..=2),
+    :new_bill(NewBill { bill: "strike", category: "stagehands", amount: 800, submitted }),
+  )
+  reopened = reopen(sample_deal(), closing_night(), corrections)
+  expect (reopened.payment, reopened.venue.change) == (:company_repays(1_400), -1_400)
+}
+
 test "a night that's later ruled the venue's fault brings back its part of the guarantee" {
   storm = [canceled("sat", :force_majeure), refunds("sat", 25_500)]
   first = reopen(sample_deal(), closing_night(), storm)
