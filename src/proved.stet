@@ -10,6 +10,7 @@ import ./corrections { Correction, NewBill, as_bill }
 import ./deal { Deal }
 import ./expenses { allowed_cents, billed_cents, on_time_cents, within_cap }
 import ./guarantee { kept_parts }
+import ./money { Amount }
 import ./problem { can_settle }
 import ./reopening { Reopening, Signed, reopen }
 import ./replay { is_replay, none_refused, refusal_after, replayed_bill, replayed_performance }
@@ -107,4 +108,58 @@ pub proof fn a_new_bill_thats_late_or_past_the_cap_falls_on_the_venue(
 
   leaving_out_a_new_bill(signed.books, corrections, at, new, before, after)
   a_bill_changes_only_its_category(deal, before, after, as_bill(new))
+}
+
+// If a new bill fills its cap and runs over it, the company gets just what it would if the bill had
+// stopped at the cap.
+pub proof fn the_part_of_a_new_bill_above_its_cap_falls_on_the_venue(
+  deal: Deal,
+  signed: Signed,
+  corrections: [Correction],
+  at: Int,
+  new: NewBill,
+  room: Amount,
+) {
+  require corrections.get(at) == :new_bill(new)
+
+  spec trimmed_bill = NewBill { ..new, amount: room }
+  spec trimmed_corrections = corrections.with_item_at(at, :new_bill(trimmed_bill))
+
+  require reopen(deal, signed, corrections) succeeds
+  require reopen(deal, signed, corrections.without(at)) succeeds
+  require reopen(deal, signed, trimmed_corrections) succeeds
+
+  spec actual = reopen(deal, signed, corrections)
+  spec trimmed = reopen(deal, signed, trimmed_corrections)
+  spec before = reopen(deal, signed, corrections.without(at)).to_sign.books
+
+  require room_cents(deal, before, new.category) == room.units, room <= new.amount
+
+  claim venue_alone_bears(new.amount.units - room.units, trimmed, actual)
+
+  prove trimmed_corrections.without(at) == corrections.without(at)
+  leaving_out_a_new_bill(signed.books, corrections, at, new, before, actual.to_sign.books)
+  leaving_out_a_new_bill(
+    signed.books, trimmed_corrections, at, trimmed_bill, before, trimmed.to_sign.books,
+  )
+  a_bill_changes_only_its_category(deal, before, actual.to_sign.books, as_bill(new))
+  a_bill_changes_only_its_category(deal, before, trimmed.to_sign.books, as_bill(trimmed_bill))
+}
+
+// Whatever the terms are, a bill never earns the company anything, and never costs it more than the
+// part that fits under the cap.
+pub proof fn a_bill_costs_the_company_no_more_than_what_fits(
+  deal: Deal,
+  before: Books,
+  after: Books,
+  bill: Bill,
+) {
+  require adds_bill(before, after, bill)
+
+  spec loss = payout_cents(deal, before) - payout_cents(deal, after)
+
+  claim 0 <= loss <= bill.amount.units
+  claim if room_cents(deal, before, bill.category) is some(room) { loss <= room }
+
+  a_bill_changes_only_its_category(deal, before, after, bill)
 }

@@ -47,6 +47,12 @@ test "a bill that's late or past the cap costs the company nothing, wherever it'
   expect (reopened.payment, reopened.venue.change) == (:company_repays(1_400), -1_400)
 }
 
+test "a bill that runs over its cap is shared only as far as the cap" {
+  excess: Amount = each(0, 0.01, 50_000)
+  reopened = reopen(sample_deal(), closing_night(), [stagehands(1_000 + excess, 9)])
+  expect (reopened.payment, reopened.venue.change) == (:company_repays(700), -300 - excess)
+}
+
 test "a night that's later ruled the venue's fault brings back its part of the guarantee" {
   storm = [canceled("sat", :force_majeure), refunds("sat", 25_500)]
   first = reopen(sample_deal(), closing_night(), storm)
