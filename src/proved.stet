@@ -3,7 +3,7 @@
 
 pub module
 
-part bill_lemmas
+part bill_lemmas, repeat_lemmas
 
 import ./books { Bill, Books }
 import ./corrections { Correction, NewBill, as_bill }
@@ -162,4 +162,53 @@ pub proof fn a_bill_costs_the_company_no_more_than_what_fits(
   claim if room_cents(deal, before, bill.category) is some(room) { loss <= room }
 
   a_bill_changes_only_its_category(deal, before, after, bill)
+}
+
+// Books are equal if they have the same entries, in any order.
+pub proof fn the_order_of_the_books_changes_nothing(deal: Deal, one: Books, other: Books) {
+  require one == other
+
+  claim payout_cents(deal, one) == payout_cents(deal, other)
+  claim takings_cents(one) == takings_cents(other)
+  claim billed_cents(one.bills.values()) == billed_cents(other.bills.values())
+
+  permutation_of_equal_maps(one.performances, other.performances)
+  permutation_of_equal_maps(one.bills, other.bills)
+  prove every name: Text {
+    on_time_cents(deal, one.bills.values(), name) == on_time_cents(deal, other.bills.values(), name)
+  }
+
+  prove allowed_cents(deal, one.bills.values()) == allowed_cents(deal, other.bills.values())
+}
+
+// If the manager enters the same corrections again after paying, they're refused or move no money.
+pub proof fn the_same_corrections_are_never_paid_twice(
+  deal: Deal,
+  signed: Signed,
+  corrections: [Correction],
+) {
+  require reopen(deal, signed, corrections) succeeds
+
+  spec paid = reopen(deal, signed, corrections).to_sign
+
+  require reopen(deal, paid, corrections) succeeds
+
+  spec again = reopen(deal, paid, corrections)
+
+  claim again.to_sign.books == paid.books
+  claim again.payment == :nothing and again.venue.change == 0
+
+  prove every name: Text {
+    again.to_sign.books.performances.get(name) == paid.books.performances.get(name)
+  } by {
+    a_figure_is_set_or_kept(signed.books, paid.books, corrections, name)
+  }
+
+  prove every name: Text {
+    again.to_sign.books.bills.get(name) == paid.books.bills.get(name)
+  } by {
+    a_bill_is_set_or_kept(signed.books, paid.books, corrections, name)
+  }
+
+  the_order_of_the_books_changes_nothing(deal, again.to_sign.books, paid.books)
 }

@@ -63,6 +63,14 @@ test "a night that's later ruled the venue's fault brings back its part of the g
   expect reopen(sample_deal(), second.to_sign, []).payment == :nothing
 }
 
+test "corrections that are entered again move no more money" {
+  reduced = Correction.reduced_bill(ReducedBill { bill: "crew", amount: 4_000 })
+  corrections = [refunds("sat", 3_000), canceled("sun", :venue), reduced]
+  first = reopen(sample_deal(), closing_night(), corrections)
+  expect first.payment == :company_repays(2_050)
+  expect reopen(sample_deal(), first.to_sign, corrections).payment == :nothing
+}
+
 test "a mistake in the signed payment is reported and made good" {
   reopened = reopen(sample_deal(), Signed { ..closing_night(), paid_to_company: 35_900 }, [])
   expect (reopened.underpaid_at_signing, reopened.payment) == (100, :venue_pays(100))
