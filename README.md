@@ -38,8 +38,8 @@ with 1 if it refuses the input, 2 for a wrong option or an unreadable file, and 
 [example/](example) has one of each. Amounts have at most two decimals, and so do percentages.
 A field that isn't known is refused.
 
-- **The deal** needs every field but `bonuses`. `performances` is how many were scheduled, and
-  `"cap": null` is no cap.
+- **The deal** needs every field but `bonuses`. `performances` is how many were scheduled. Every
+  category needs a `cap`, and `"cap": null` is no cap.
 - **The signed settlement** has all that the company has been paid so far, every scheduled
   performance and every bill, each under a name of your choice. `refunds` and `canceled` are optional.
 - **The corrections** are applied in order. Each gives the new figure, and not the difference.

@@ -33,5 +33,17 @@ pub data CancellationTerms { venue: Percent, company: Percent, force_majeure: Pe
 // A kind of expense that may come off the takings. Its cap covers all of its bills together.
 pub data Category { cap: Amount? }
 
+// A category as it's read and written, which tells `"cap": null` from a cap that was left out. If a
+// forgotten cap were read as no cap, the company would share bills that should fall on the venue.
+pub data WrittenCategory { cap: Amount?? }
+
+pub Category is StandIn {
+  rejection = `must have a "cap", or "cap": null for none`
+
+  fn stand_in(self) -> WrittenCategory { WrittenCategory { cap: some(@cap) } }
+
+  fn from_stand_in(take written: WrittenCategory) -> Category? { Category { cap: try written.cap } }
+}
+
 // Earned when the whole run's attendance is at least `attendance`.
 pub data Bonus { attendance: Attendance, amount: Amount }

@@ -63,6 +63,11 @@ test "a bad deal is refused" with scenarios {
       `"cpa": 6000`,
       `deal: "expenses.*": line 11: cpa isn't allowed here. Did you mean cap?`,
     ),
+    (
+      `"cap": 6000.00`,
+      "",
+      `deal: "expenses.*, line 11": must have a "cap", or "cap": null for none`,
+    ),
     (`"share": 70`, `"share": 100.01`, `deal: "share": must be 0 to 100`),
     ("30000.00", "30000.001", `deal: "guarantee": must have at most 2 digits after the point`),
     ("30000.00", "-1", `deal: "guarantee": must be 0 to 10000000000000000`),
