@@ -38,6 +38,13 @@ fn read_json<T: Json + Owned>(file: cli.File) -> T {
   }
 }
 
+// A later reopening starts from this, and would pay for any figure that was lost on the way.
+fn as_json<T: Json + Owned>(value: T) -> Text {
+  claim json.means(result, value)
+
+  json.pretty(json.encode(value)) + "\n"
+}
+
 fn run(options: Options) {
   deal = read_json<Deal>(options.deal)
   signed = read_json<Signed>(options.signed)
@@ -48,8 +55,8 @@ fn run(options: Options) {
 
   output = match options.print {
     :statement => statement(deal, reopened)
-    :json => json.pretty(json.encode(reopened)) + "\n"
-    :signed => json.pretty(json.encode(reopened.to_sign)) + "\n"
+    :json => as_json(reopened)
+    :signed => as_json(reopened.to_sign)
   }
 
   io.with_stdout(add => add(output)) catch e {

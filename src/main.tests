@@ -56,6 +56,10 @@ test "a later reopening starts from what the first one printed" with scenarios {
   })
 }
 
+test "any signed settlement reads back as it was printed" (signed: Signed) {
+  expect json.decode_strict<Signed>(as_json(signed)) == signed
+}
+
 test "a bad deal is refused" with scenarios {
   (good, bad, message) = each(
     (
