@@ -10,8 +10,9 @@ and the corrections, it settles the run again and returns a supplemental settlem
     tmp/main example/deal.json example/signed.json example/corrections.json
 
 That prints [this statement](example/statement.txt), which ends with
-`Harbor Arts Center pays Lantern Players 4,400.00.` Add `--print json` to get every figure as JSON.
-Once the payment is made, `--print signed` gives the signed file for the next reopening:
+`Harbor Arts Center pays Lantern Players 4,400.00.` Add `--print json` to get
+[every figure as JSON](example/reopening.json). Once the payment is made, `--print signed` gives the
+signed file for the next reopening:
 
     tmp/main example/deal.json example/signed.json example/corrections.json --print signed > tmp/next.json
     echo '[{"type": "takings", "performance": "fri", "attendance": 399}]' > tmp/recount.json

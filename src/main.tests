@@ -5,6 +5,7 @@ const example_deal: Str = embed "../example/deal.json"
 const example_signed: Str = embed "../example/signed.json"
 const example_corrections: Str = embed "../example/corrections.json"
 const example_statement: Str = embed "../example/statement.txt"
+const example_reopening: Str = embed "../example/reopening.json"
 
 fn with_example(scene: fn()) {
   scenarios.run(main, autostart: false, () => {
@@ -39,6 +40,10 @@ test "the example's figures are printed as JSON" with scenarios {
     reopened = printed_json("deal signed corrections")
     expect reopened.payment == :venue_pays(4_400)
     expect (reopened.venue.signed, reopened.venue.revised) == (11_400, 2_589.50)
+
+    // Decoding alone wouldn't notice a field that was renamed.
+    expect run_command("deal signed corrections --print json")
+      == CommandResult { stdout: example_reopening }
   })
 }
 
@@ -130,6 +135,15 @@ test "a missing file exits with 2" with scenarios {
   with_example(() => {
     expect run_command("deal signed x")
       == CommandResult { exit_code: 2, stderr: "reopen: \"x\": no such file or folder\n" }
+  })
+}
+
+test "a wrong option exits with 2" with scenarios {
+  with_example(() => {
+    expect run_command("deal signed corrections --print csv") == CommandResult {
+      exit_code: 2,
+      stderr: "reopen: --print has to be one of statement, json, signed (see --help)\n",
+    }
   })
 }
 

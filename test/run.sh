@@ -19,3 +19,11 @@ code=0
 test "$code" = 1
 test ! -s out
 grep -F 'is already in the books' err
+
+# A signed file that couldn't be written mustn't look like a success.
+if [ -c /dev/full ]; then
+  code=0
+  "$PROGRAM" deal.json signed.json corrections.json --print signed > /dev/full 2> err || code=$?
+  test "$code" = 3
+  grep -F 'the output is incomplete' err
+fi
