@@ -7,6 +7,7 @@ import ./deal { Bonus, CancellationTerms, Category, Cause, Deal }
 import ./money { Percent, Usd }
 import ./reopening { Payment, Signed, reopen }
 import ./samples { march, sample_deal }
+import ./statement { statement }
 
 type Cents = Int where 0 <= it <= 60
 type Seats = Int where 0 <= it <= 5
@@ -33,8 +34,21 @@ type Step =
   | invoice(Invoice)
   | halve(Slot)
 
-// Returns the company's payout and the venue's share.
-fn model_shares(terms: Terms, run: Run) -> (Int, Int) {
+// The arrays have a total for each Kind of bill.
+data Figures {
+  takings: Int,
+  deducted: [Int; 2],
+  over_cap: [Int; 2],
+  late: [Int; 2],
+  seats: Int,
+  guarantee: Int,
+  share: Int,
+  bonuses: Int,
+  company: Int,
+  venue: Int,
+}
+
+fn model_figures(terms: Terms, run: Run) -> Figures {
   var takings = 0, seats = 0, surviving = 0
   for night in run.nights {
     takings += night.kept
@@ -48,24 +62,105 @@ fn model_shares(terms: Terms, run: Run) -> (Int, Int) {
   }
 
   // Each bill is taken a cent at a time, until its cap is full.
-  var deducted = [0, 0], billed = 0
+  var deducted = [0, 0], over_cap = [0, 0], late = [0, 0], billed = 0
   for invoice in run.invoices {
     kind = Int(invoice.kind)
     for _ in 0..invoice.cents {
       billed += 1
-      if invoice.day <= 2 and terms.caps[kind] != deducted[kind] { deducted[kind] += 1 }
+      if invoice.day > 2 {
+        late[kind] += 1
+      } else if terms.caps[kind] == deducted[kind] {
+        over_cap[kind] += 1
+      } else {
+        deducted[kind] += 1
+      }
     }
   }
 
-  // The fee rises until it covers the guarantee, and is less than half a cent short of the share.
+  // One rises until it covers the guarantee, and one until it's under half a cent from the share.
   exact_share = (takings - deducted.sum()) * terms.share.units
-  var company = 0
-  while company * 30_000 < surviving or company * 10_000 + 5_000 <= exact_share { company += 1 }
+  var guarantee = 0, share = 0, bonuses = 0
+  while guarantee * 30_000 < surviving { guarantee += 1 }
+  while share * 10_000 + 5_000 <= exact_share { share += 1 }
   for (threshold, cents) in terms.bonuses {
-    if seats >= threshold { company += cents }
+    if seats >= threshold { bonuses += cents }
   }
 
-  (company, takings - billed - company)
+  company = max(guarantee, share) + bonuses
+  venue = takings - billed - company
+  Figures { takings, deducted, over_cap, late, seats, guarantee, share, bonuses, company, venue }
+}
+
+// The statement's lines that aren't blank, with single spaces between the columns.
+fn model_statement(terms: Terms, was: Figures, now: Figures, paid: Int) -> List<Text> {
+  percent = dollars(terms.share.units).trim_suffix("0").trim_suffix(".0")
+  var lines: List<Text> = [
+    "Supplemental settlement: The Tempest",
+    "Signed Revised Change",
+    row(
+      "Takings after allowed expenses",
+      was.takings - was.deducted.sum(),
+      now.takings - now.deducted.sum(),
+    ),
+    row("Share at {percent}%", was.share, now.share),
+    row("Surviving guarantee", was.guarantee, now.guarantee),
+    "Payment basis {basis(was)} {basis(now)}",
+    "Attendance {was.seats} {now.seats} {now.seats - was.seats}",
+    "Lantern Players",
+    row("Fee", max(was.guarantee, was.share), max(now.guarantee, now.share)),
+    row("Attendance bonuses", was.bonuses, now.bonuses),
+  ]
+
+  if paid < was.company {
+    lines.push(row("Underpaid at signing", paid - was.company, 0))
+  }
+
+  if paid > was.company {
+    lines.push(row("Overpaid at signing", paid - was.company, 0))
+  }
+
+  lines.append([
+    row("Company's payout", paid, now.company),
+    "Harbor Arts Center",
+    row("Takings", was.takings, now.takings),
+    row("Allowed expenses", -was.deducted.sum(), -now.deducted.sum()),
+    row("Expenses above their caps", -was.over_cap.sum(), -now.over_cap.sum()),
+    row("Late expenses", -was.late.sum(), -now.late.sum()),
+    row("Company's payout", -paid, -now.company),
+    row("Venue's share", was.venue + was.company - paid, now.venue),
+    "Revised expenses Cap Billed Allowed Above cap Late",
+  ])
+
+  for at, kind in Kind.all {
+    cap = if terms.caps[at] is some(cents) { dollars(cents) } else { "none" }
+    parts = [now.deducted[at], now.over_cap[at], now.late[at]]
+    lines.push("{kind.name} {cap} {dollars(parts.sum())} {parts.map(dollars).join(" ")}")
+  }
+
+  lines.push(
+    if paid < now.company {
+      "Harbor Arts Center pays Lantern Players {dollars(now.company - paid)}."
+    } else if paid > now.company {
+      "Lantern Players repays Harbor Arts Center {dollars(paid - now.company)}."
+    } else {
+      "No payment is due between Harbor Arts Center and Lantern Players."
+    }
+  )
+
+  lines
+}
+
+fn basis(figures: Figures) -> Text {
+  if figures.share > figures.guarantee { "share" } else { "guarantee" }
+}
+
+fn row(label: Str, was: Int, now: Int) -> Text {
+  "{label} {dollars(was)} {dollars(now)} {dollars(now - was)}"
+}
+
+fn dollars(cents: Int) -> Text {
+  sign = if cents < 0 { "-" } else { "" }
+  "{sign}{(cents.abs() / 100).with_commas()}.{(cents.abs() % 100).zero_pad(2)}"
 }
 
 fn real_deal(terms: Terms) -> Deal {
@@ -154,15 +249,19 @@ test "a series of reopenings agrees with the model" (
   var run = closing_night, paid = Int(first_payment)
   var signed = Signed { paid_to_company: Usd.units(paid), books: real_books(run) }
   for steps in rounds {
-    (company_before, venue_before) = model_shares(terms, run)
+    was = model_figures(terms, run)
     corrections = steps.filter_map(step => take_step(edit run, step))
-    (company, venue) = model_shares(terms, run)
+    now = model_figures(terms, run)
 
     reopened = reopen(deal, signed, corrections)
-    expect (reopened.company.revised.units, reopened.venue.revised.units) == (company, venue)
-    expect reopened.underpaid_at_signing.units == company_before - paid
-    expect reopened.venue.signed.units == company_before + venue_before - paid
+    expect (reopened.company.revised.units, reopened.venue.revised.units)
+      == (now.company, now.venue)
+    expect reopened.underpaid_at_signing.units == was.company - paid
+    expect reopened.venue.signed.units == was.company + was.venue - paid
     expect reopened.to_sign.books == real_books(run)
+
+    printed = statement(deal, reopened).lines().map(text => text.words().list().join(" "))
+    expect printed.filter(text => not text.is_empty()) == model_statement(terms, was, now, paid)
 
     match reopened.payment {
       :nothing => {}
@@ -176,7 +275,7 @@ test "a series of reopenings agrees with the model" (
       }
     }
 
-    expect paid == company
+    expect paid == now.company
     signed = reopened.to_sign
   }
 }
