@@ -44,12 +44,7 @@ proof fn other_names_replay_alike(
       == replayed_bill(signed, corrections.without(at), name)
 
   earlier = corrections[..corrections.size - 1]
-  if at < earlier.size {
-    other_names_replay_alike(signed, earlier, at, new, name)
-    prove corrections.without(at)[..earlier.size - 1] == earlier.without(at)
-  } else {
-    prove corrections.without(at) == earlier
-  }
+  if at < earlier.size { other_names_replay_alike(signed, earlier, at, new, name) }
 }
 
 // Another bill of that name would be refused in one list, and a reduction of it in the other.
@@ -62,13 +57,7 @@ proof fn its_name_is_used_once(signed: Books, corrections: [Correction], at: Int
 
   earlier = corrections[..corrections.size - 1]
   last_is_accepted(signed, corrections)
-  if at < earlier.size {
-    last_is_accepted(signed, corrections.without(at))
-    prove corrections.without(at)[..earlier.size - 1] == earlier.without(at)
-    its_name_is_used_once(signed, earlier, at, new)
-  } else {
-    prove corrections.without(at) == earlier
-  }
+  if at < earlier.size { its_name_is_used_once(signed, earlier, at, new) }
 }
 
 proof fn last_is_accepted(signed: Books, corrections: [Correction]) {

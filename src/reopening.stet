@@ -169,7 +169,6 @@ fn corrected(signed: Books, corrections: [Correction]) -> Books fails ReopenErro
   var books = signed
   for index, correction in corrections {
     invariant is_replay(signed, corrections[..index], books)
-    invariant none_refused(signed, corrections[..index])
 
     apply(edit books, correction) catch refusal { fail :in_correction(index, refusal) }
   }
