@@ -16,6 +16,8 @@ Each is followed by what the library does today.
   every bill. An agent's commission, or repaying a bill that the company paid, is settled elsewhere.
 - **What if the amount that was signed doesn't follow from the signed figures?** The reopening goes
   ahead, reports the difference, and makes it good in the supplemental payment.
+- **What makes two bills the same bill?** Only their names, compared exactly. An invoice that's
+  entered as both "crew" and "Crew" counts twice, since two real bills can agree in all else.
 
 ## Rules that must always hold
 
@@ -32,6 +34,7 @@ Each is followed by what the library does today.
 
 - If the share equals the guarantee, the basis is reported as the guarantee.
 - A bill submitted on the day of the deadline is on time. A late one uses up none of its cap.
+- Reducing a bill frees its room under the cap, for on-time bills that had run over.
 - A bill's submission date is taken as the manager gives it. To mend a wrong date or category,
   reduce the bill to 0 and add it again under a new name.
 - A bill in a category that the deal doesn't list is refused. To have the venue bear it, list the

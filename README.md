@@ -66,22 +66,60 @@ path, as [example/demo.stet](example/demo.stet) does.
 
 ## What's proved, and what's only tested
 
-Proved, for every deal and set of books that the library accepts:
+### Proved
 
-- What the company was paid and the supplemental payment add up to exactly the payout that's
-  described above, for the corrected books. That's never less than the surviving guarantee.
-- If the deal keeps 100% for the venue's faults and nothing else was canceled, the payout is at
-  least the whole guarantee.
-- Adding a late bill, or one whose category's cap is already full, doesn't change the payout.
-- The company's payout, the venue's share and all the bills add up to the takings to the cent, both
-  as signed and as revised.
-- With no corrections, a settlement that was right moves no money.
-- A correction leaves alone every performance and bill that it doesn't name. No bill is raised,
-  given another date or category, or added under a name that's taken.
+The numbers are those of the rules in [NOTES.md](NOTES.md). Each holds for every deal and set of
+books that the library accepts.
+
+1. The payout is never less than the surviving guarantee. If the deal keeps 100% for the venue's
+   faults and nothing else was canceled, it's at least the whole guarantee.
+2. The payout is exactly the one that's described above, for the corrected books, in whatever order
+   those list their performances and bills.
+3. A `new_bill` that's late, or whose cap the other bills fill, leaves the payment and the company's
+   supplement as they'd be without it, and costs the venue its whole amount. If one fills its cap
+   and runs over, the company gets what it would if the bill had stopped at the cap, and the venue
+   bears the rest. Both hold wherever the bill is among the corrections. No bill in the books raises
+   the payout, or lowers it by more than the part that's on time and fits under the cap.
+4. The company's payout, the venue's share and all the bills add up to the takings to the cent, both
+   as signed and as revised.
+5. What the company was paid and the supplemental payment add up to the revised payout, and a
+   payment's amount is above zero. With no corrections, a settlement that was right moves no money.
+   If the same corrections are entered again on the newly signed settlement, they're refused or
+   move no money.
+6. Every correction is applied in its turn, sets each figure that it gives, and changes nothing
+   else. It's refused exactly when it names a performance or a bill that isn't there, adds a bill
+   under a name that's taken, or raises a bill, and the first such correction is the one reported.
+   No bill is dropped, raised, or given another date or category.
+
+These are proved too:
+
+- Every figure in a `Reopening` follows from the deal, the books and what was paid. That includes
+  the settlements before and after, the amount underpaid at signing, and each category's allowed,
+  over-cap and late parts, which add up to the totals.
 - `settle` refuses only books that list the wrong number of performances, refund more than a
-  performance sold, have a bill in an unknown category or have totals too large to work with.
-  `reopen` never overflows or panics.
+  performance sold, have a bill in an unknown category or have totals too large to work with, and
+  the problem that it reports is really there. `reopen` refuses only such books, signed or
+  corrected, and the corrections above. Both always end, and never overflow or panic.
+- The JSON text that the command makes from a `Reopening` or a `Signed` stands for that value.
 
-Only tested: that every correction is applied and sets the figures that it gives (by examples, and
-against a slow model in src/model.tests), the breakdown by category, the amount shown as underpaid
-at signing, reading and writing JSON, the statement and the messages.
+### Where the proofs stop
+
+- The comparisons in 3 are between reopenings that the library accepts, with the bill and without
+  it. So they leave out a new bill that a later correction in the same list reduces. Its reduced
+  amount is covered by 2, and by the last sentence of 3.
+- A bill is known by its name alone, and what was paid by the signed settlement alone. Nothing
+  notices one invoice that's entered under two names, or a reopening from an out-of-date signed file.
+
+### Only tested
+
+- The statement's text. Each line is compared with a slow model in src/model.tests, on generated
+  runs, and its layout with the example.
+- Reading the three files, including that a printed signed file reads back, and the JSON's field
+  names.
+- The command itself: which output it prints, its messages and its exit codes.
+
+### Checked at run time
+
+`statement` has to be given the deal that the `Reopening` came from. It panics if that deal has
+expenses but lacks one of the reopening's categories, or if a `Reopening` that was built by hand
+overflows. It notices no other mismatch.

@@ -1,5 +1,6 @@
 // The harms that a settlement must never do, worded from the company's side and not from the
 // formulas. `settle` is proved to pay `payout_cents`, and to leave the venue all the rest.
+// The rules that compare one call of `reopen` with another are here too.
 
 pub module
 
