@@ -131,6 +131,15 @@ test "a bad correction is refused" with scenarios {
   expect_refusal("corrections", "[{correction}]", message)
 }
 
+test "a corrected figure that's null is refused" with scenarios {
+  figure = each("refunds", "sales", "attendance")
+  expect_refusal(
+    "corrections",
+    `[{"type": "takings", "performance": "sat", "FIGURE": null}]`.replace("FIGURE", figure),
+    "corrections: \"[0].{figure}\": is null",
+  )
+}
+
 test "a missing file exits with 2" with scenarios {
   with_example(() => {
     expect run_command("deal signed x")
