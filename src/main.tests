@@ -65,6 +65,45 @@ test "any signed settlement reads back as it was printed" (signed: Signed) {
   expect json.decode_strict<Signed>(as_json(signed)) == signed
 }
 
+// Returns a copy of the document for each of its fields, at any depth, with that field made null.
+// Each copy comes with the field's name.
+fn with_each_field_null(document: json.Tree) -> List<(Text, json.Tree)> {
+  var copies = List<(Text, json.Tree)>()
+  match document {
+    :list(items) => for item in items {
+      for (field, changed) in with_each_field_null(item) { copies.push((field, :list([changed]))) }
+    }
+    :object(members) => for at, name in members.names {
+      for (field, changed) in [(name, json.Tree.null)] + with_each_field_null(members.values[at]) {
+        var parent = copy document
+        _ = parent.put(name, changed)
+        copies.push((field, parent))
+      }
+    }
+    else => {}
+  }
+
+  copies
+}
+
+fn expect_no_stray_null<T: Json + Owned>(value: T) {
+  for (field, document) in with_each_field_null(json.parse(as_json(value)).tree()) {
+    _ = json.decode_strict<T>(document.json()) catch _ { continue }
+    expect ["cap", "canceled"].has(field)
+  }
+}
+
+// Anywhere else, a figure that was lost on its way to the file would pass for one that's unchanged.
+test "null is read only as no cap, or as not canceled" (
+  deal: Deal,
+  signed: Signed,
+  corrections: List<Correction>,
+) {
+  expect_no_stray_null(deal)
+  expect_no_stray_null(signed)
+  expect_no_stray_null(corrections)
+}
+
 test "a bad deal is refused" with scenarios {
   (good, bad, message) = each(
     (
