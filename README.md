@@ -37,7 +37,7 @@ with 1 if it refuses the input, 2 for a wrong option or an unreadable file, and 
 ## The files
 
 [example/](example) has one of each. Amounts have at most two decimals, and so do percentages.
-A field that isn't known is refused.
+A field that isn't known is refused, and so is `null` for anything but `cap` and `canceled`.
 
 - **The deal** needs every field but `bonuses`. `performances` is how many were scheduled. Every
   category needs a `cap`, and `"cap": null` is no cap.
@@ -47,7 +47,7 @@ A field that isn't known is refused.
 
 | `type` | Fields | Meaning |
 |-|-|-|
-| `takings` | `performance`, and any of `sales`, `refunds` and `attendance` | Replaces those figures |
+| `takings` | `performance`, and any of `sales`, `refunds` and `attendance` | Replaces those figures, and keeps any that's left out |
 | `canceled` | `performance`, `cause` | Cancels it, or rules on the cause: `venue`, `company` or `force_majeure` |
 | `played` | `performance`, `attendance` | Withdraws a cancellation |
 | `new_bill` | `bill`, `category`, `amount`, `submitted` | Adds a bill, or an increase to an earlier one, under a new name |

@@ -26,6 +26,9 @@ pub data NewTakings {
   attendance: Attendance? = none,
 }
 
+// `"refunds": null` could mean no refunds, or no change to them, so it's refused.
+pub NewTakings is Json { null_is_none = false }
+
 // Records a cancellation, or a new ruling on the cause of one.
 pub data Canceled { performance: Text, cause: Cause }
 
