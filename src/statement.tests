@@ -48,6 +48,17 @@ test "a name can't add a line" {
   expect lines_after_paying(forged, 0).size == lines_after_paying(sample_deal(), 0).size
 }
 
+test "a name's invisible direction marks are left out wherever it's printed" {
+  mark = each("\u{200E}", "\u{200F}", "\u{61C}")
+  var pasted = sample_deal()
+  pasted.show += mark
+  pasted.company += mark
+  pasted.venue += mark
+
+  paid: Payout = each(0, 36_000, 40_000)
+  expect lines_after_paying(pasted, paid) == lines_after_paying(sample_deal(), paid)
+}
+
 test "the widest swing that the limits allow is printed exactly" {
   var deal = Deal { ..sample_deal(), guarantee: max_amount, share: 0 }
   deal.bonuses = [Bonus { attendance: Int.max_value(), amount: max_amount }]
