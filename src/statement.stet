@@ -2,7 +2,6 @@
 
 pub module
 
-import printf
 import unicode
 import ./deal { Deal }
 import ./expenses { CategorySplit }
@@ -112,5 +111,6 @@ fn columns(rows: [Row]) -> Text {
   unicode.format_table(rows, [:left, :right, :right, :right, :right, :right])
 }
 
-// A name with a line break in it mustn't be able to add a line to the statement.
-fn line(text: Str) -> Text { printf.replace_control_chars(text) + "\n" }
+// This is a table of one cell, so that a name reads here as it does in the columns, and a line
+// break in one can't add a line to the statement.
+fn line(text: Str) -> Text { columns([[text]]) }
