@@ -78,8 +78,9 @@ books that the library accepts.
 3. A `new_bill` that's late, or whose cap the other bills fill, leaves the payment and the company's
    supplement as they'd be without it, and costs the venue its whole amount. If one fills its cap
    and runs over, the company gets what it would if the bill had stopped at the cap, and the venue
-   bears the rest. Both hold wherever the bill is among the corrections. No bill in the books raises
-   the payout, or lowers it by more than the part that's on time and fits under the cap.
+   bears the rest. Both hold wherever the bill is among the corrections, and at its final amount if
+   a later one reduces it. No bill in the books raises the payout, or lowers it by more than the
+   part that's on time and fits under the cap.
 4. The company's payout, the venue's share and all the bills add up to the takings to the cent, both
    as signed and as revised.
 5. What the company was paid and the supplemental payment add up to the revised payout, and a
@@ -104,9 +105,6 @@ These are proved too:
 
 ### Where the proofs stop
 
-- The comparisons in 3 are between reopenings that the library accepts, with the bill and without
-  it. So they leave out a new bill that a later correction in the same list reduces. Its reduced
-  amount is covered by 2, and by the last sentence of 3.
 - A bill is known by its name alone, and what was paid by the signed settlement alone. Nothing
   notices one invoice that's entered under two names, or a reopening from an out-of-date signed file.
 

@@ -68,6 +68,60 @@ proof fn last_is_accepted(signed: Books, corrections: [Correction]) {
   claim refusal_after(signed, corrections[..last], corrections[last]) is none
 }
 
+proof fn leaving_out_a_reduced_bill(
+  signed: Books,
+  corrections: [Correction],
+  name: Text,
+  bill: Bill,
+  before: Books,
+  after: Books,
+) {
+  require is_replay(signed, corrections, after)
+  require is_replay(signed, apart_from_bill(corrections, name), before)
+  require not signed.bills.has(name), after.bills.get(name) == bill
+
+  claim adds_bill(before, after, bill)
+
+  prove every other: Text {
+    after.performances.get(other) == before.performances.get(other)
+      and (other == name or after.bills.get(other) == before.bills.get(other))
+  } by {
+    only_that_bill_replays_differently(signed, corrections, name, other)
+  }
+
+  only_that_bill_replays_differently(signed, corrections, name, name)
+  one_more_entry(before.bills, after.bills, name, bill)
+}
+
+proof fn only_that_bill_replays_differently(
+  signed: Books,
+  corrections: [Correction],
+  name: Text,
+  other: Text,
+) {
+  spec rest = apart_from_bill(corrections, name)
+
+  claim replayed_performance(signed, rest, other)
+    == replayed_performance(signed, corrections, other)
+  claim replayed_bill(signed, rest, other)
+    == if other == name {
+      signed.bills.get(name)
+    } else {
+      replayed_bill(signed, corrections, other)
+    }
+
+  if corrections.last() is some(last) {
+    earlier = corrections[..corrections.size - 1]
+    only_that_bill_replays_differently(signed, earlier, name, other)
+    if names_bill(last, name) {
+      prove rest == apart_from_bill(earlier, name)
+    } else {
+      prove rest == apart_from_bill(earlier, name) + [last]
+      prove rest[..rest.size - 1] == apart_from_bill(earlier, name)
+    }
+  }
+}
+
 proof fn one_more_entry(before: Map<Text, Bill>, after: Map<Text, Bill>, name: Text, bill: Bill) {
   require not before.has(name), after.get(name) == bill
   require every other: Text { other == name or after.get(other) == before.get(other) }

@@ -7,7 +7,7 @@ pub module
 part bill_lemmas, repeat_lemmas
 
 import ./books { Bill, Books }
-import ./corrections { Correction, NewBill, as_bill }
+import ./corrections { Correction, NewBill, as_bill, names_bill }
 import ./deal { Deal }
 import ./expenses { allowed_cents, billed_cents, on_time_cents, within_cap }
 import ./guarantee { kept_parts }
@@ -145,6 +145,71 @@ pub proof fn the_part_of_a_new_bill_above_its_cap_falls_on_the_venue(
   )
   a_bill_changes_only_its_category(deal, before, actual.to_sign.books, as_bill(new))
   a_bill_changes_only_its_category(deal, before, trimmed.to_sign.books, as_bill(trimmed_bill))
+}
+
+// The corrections that neither add nor reduce the bill.
+pub spec fn apart_from_bill(corrections: [Correction], name: Text) -> List<Correction> {
+  corrections.filter(correction => not names_bill(correction, name))
+}
+
+// The two rules above also hold for a new bill that later corrections reduce, at its final amount.
+pub proof fn a_reduced_bill_thats_late_or_past_the_cap_falls_on_the_venue(
+  deal: Deal,
+  signed: Signed,
+  corrections: [Correction],
+  name: Text,
+  bill: Bill,
+) {
+  require reopen(deal, signed, corrections) succeeds
+  require reopen(deal, signed, apart_from_bill(corrections, name)) succeeds
+
+  spec actual = reopen(deal, signed, corrections)
+  spec unbilled = reopen(deal, signed, apart_from_bill(corrections, name))
+  spec before = unbilled.to_sign.books
+  spec after = actual.to_sign.books
+
+  require not signed.books.bills.has(name), after.bills.get(name) == bill
+
+  claim if bill.submitted > deal.expense_deadline or room_cents(deal, before, bill.category) == 0 {
+    venue_alone_bears(bill.amount.units, unbilled, actual)
+  }
+
+  leaving_out_a_reduced_bill(signed.books, corrections, name, bill, before, after)
+  a_bill_changes_only_its_category(deal, before, after, bill)
+}
+
+// `trimmed_corrections` differ only in that they leave the bill at the room that's under its cap.
+pub proof fn the_part_of_a_reduced_bill_above_its_cap_falls_on_the_venue(
+  deal: Deal,
+  signed: Signed,
+  corrections: [Correction],
+  trimmed_corrections: [Correction],
+  name: Text,
+  bill: Bill,
+  room: Amount,
+) {
+  require apart_from_bill(trimmed_corrections, name) == apart_from_bill(corrections, name)
+  require reopen(deal, signed, corrections) succeeds
+  require reopen(deal, signed, apart_from_bill(corrections, name)) succeeds
+  require reopen(deal, signed, trimmed_corrections) succeeds
+
+  spec actual = reopen(deal, signed, corrections)
+  spec trimmed = reopen(deal, signed, trimmed_corrections)
+  spec before = reopen(deal, signed, apart_from_bill(corrections, name)).to_sign.books
+  spec trimmed_bill = Bill { ..bill, amount: room }
+
+  require not signed.books.bills.has(name), actual.to_sign.books.bills.get(name) == bill
+  require trimmed.to_sign.books.bills.get(name) == trimmed_bill
+  require room_cents(deal, before, bill.category) == room.units, room <= bill.amount
+
+  claim venue_alone_bears(bill.amount.units - room.units, trimmed, actual)
+
+  leaving_out_a_reduced_bill(signed.books, corrections, name, bill, before, actual.to_sign.books)
+  leaving_out_a_reduced_bill(
+    signed.books, trimmed_corrections, name, trimmed_bill, before, trimmed.to_sign.books,
+  )
+  a_bill_changes_only_its_category(deal, before, actual.to_sign.books, bill)
+  a_bill_changes_only_its_category(deal, before, trimmed.to_sign.books, trimmed_bill)
 }
 
 // Whatever the terms are, a bill never earns the company anything, and never costs it more than the

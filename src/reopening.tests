@@ -53,6 +53,15 @@ test "a bill that runs over its cap is shared only as far as the cap" {
   expect (reopened.payment, reopened.venue.change) == (:company_repays(700), -300 - excess)
 }
 
+test "a new bill that's then reduced costs the company only what's on time and under the cap" {
+  reduced = Correction.reduced_bill(ReducedBill { bill: "overtime", amount: 1_500 })
+  late = reopen(sample_deal(), closing_night(), [stagehands(9_000, 23), reduced])
+  expect (late.payment, late.venue.change) == (:nothing, -1_500)
+
+  over_cap = reopen(sample_deal(), closing_night(), [stagehands(9_000, 9), reduced])
+  expect (over_cap.payment, over_cap.venue.change) == (:company_repays(700), -800)
+}
+
 test "a night that's later ruled the venue's fault brings back its part of the guarantee" {
   storm = [canceled("sat", :force_majeure), refunds("sat", 25_500)]
   first = reopen(sample_deal(), closing_night(), storm)
