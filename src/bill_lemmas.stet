@@ -113,12 +113,6 @@ proof fn only_that_bill_replays_differently(
   if corrections.last() is some(last) {
     earlier = corrections[..corrections.size - 1]
     only_that_bill_replays_differently(signed, earlier, name, other)
-    if names_bill(last, name) {
-      prove rest == apart_from_bill(earlier, name)
-    } else {
-      prove rest == apart_from_bill(earlier, name) + [last]
-      prove rest[..rest.size - 1] == apart_from_bill(earlier, name)
-    }
   }
 }
 
