@@ -65,16 +65,27 @@ test "any signed settlement reads back as it was printed" (signed: Signed) {
   expect json.decode_strict<Signed>(as_json(signed)) == signed
 }
 
-// Returns a copy of the document for each of its fields, at any depth, with that field made null.
+type Blank = null | left_out
+
+// Returns a copy of the document for each of its fields, at any depth, with that field blanked.
 // Each copy comes with the field's name.
-fn with_each_field_null(document: json.Tree) -> List<(Text, json.Tree)> {
+fn with_each_field(blank: Blank, document: json.Tree) -> List<(Text, json.Tree)> {
   var copies = List<(Text, json.Tree)>()
   match document {
     :list(items) => for item in items {
-      for (field, changed) in with_each_field_null(item) { copies.push((field, :list([changed]))) }
+      for (field, changed) in with_each_field(blank, item) {
+        copies.push((field, :list([changed])))
+      }
     }
     :object(members) => for at, name in members.names {
-      for (field, changed) in [(name, json.Tree.null)] + with_each_field_null(members.values[at]) {
+      var blanked = copy document
+      match blank {
+        :null => _ = blanked.put(name, :null)
+        :left_out => _ = blanked.remove(name)
+      }
+
+      copies.push((name, blanked))
+      for (field, changed) in with_each_field(blank, members.values[at]) {
         var parent = copy document
         _ = parent.put(name, changed)
         copies.push((field, parent))
@@ -86,11 +97,15 @@ fn with_each_field_null(document: json.Tree) -> List<(Text, json.Tree)> {
   copies
 }
 
-fn expect_no_stray_null<T: Json + Owned>(value: T) {
-  for (field, document) in with_each_field_null(json.parse(as_json(value)).tree()) {
+// The names of the fields that can be blanked, and the text still be read as a T.
+fn fields_that_may_be<T: Json + Owned>(blank: Blank, text: Str) -> Set<Text> {
+  var fields = Set<Text>()
+  for (field, document) in with_each_field(blank, json.parse(text).tree()) {
     _ = json.decode_strict<T>(document.json()) catch _ { continue }
-    expect ["cap", "canceled"].has(field)
+    fields.add(field)
   }
+
+  fields
 }
 
 // Anywhere else, a figure that was lost on its way to the file would pass for one that's unchanged.
@@ -99,9 +114,23 @@ test "null is read only as no cap, or as not canceled" (
   signed: Signed,
   corrections: List<Correction>,
 ) {
-  expect_no_stray_null(deal)
-  expect_no_stray_null(signed)
-  expect_no_stray_null(corrections)
+  expect fields_that_may_be<Deal>(:null, as_json(deal)).all(field => field == "cap")
+  expect fields_that_may_be<Signed>(:null, as_json(signed)).all(field => field == "canceled")
+  expect fields_that_may_be<List<Correction>>(:null, as_json(corrections)).is_empty()
+}
+
+// With a default for "paid_to_company", say, a file without it would pay for the whole run again.
+// A whole category, performance or bill isn't a field, but the example's names look like them.
+test "only the optional fields can be left out" {
+  expect fields_that_may_be<Deal>(:left_out, example_deal)
+    == Set.of<Text>(["bonuses", "stagehands", "marketing", "ticketing"])
+  expect fields_that_may_be<Signed>(:left_out, example_signed)
+    == Set.of<Text>(["refunds", "canceled", "fri", "sat", "sun", "crew", "radio", "fees"])
+  expect fields_that_may_be<List<Correction>>(:left_out, example_corrections)
+    == Set.of<Text>(["refunds", "attendance"])
+
+  played = `{"type": "played", "performance": "sun", "attendance": 598}`
+  expect fields_that_may_be<Correction>(:left_out, played).is_empty()
 }
 
 test "a bad deal is refused" with scenarios {
