@@ -18,6 +18,16 @@ Each is followed by what the library does today.
   ahead, reports the difference, and makes it good in the supplemental payment.
 - **What makes two bills the same bill?** Only their names, compared exactly. An invoice that's
   entered as both "crew" and "Crew" counts twice, since two real bills can agree in all else.
+- **Should a reopening from an out-of-date signed file be stopped?** It isn't, since the library
+  remembers nothing. Run on the old file after its supplement was paid, it asks for that payment
+  again. Stopping it would take a record of each run's latest settlement, kept outside these files.
+- **Should a signed settlement be tied to its deal?** It isn't. Given another show's deal with the
+  same categories and number of performances, or an amended one, the reopening goes ahead, and pays
+  the difference as "underpaid at signing" or takes it back as "overpaid". Likewise `statement`
+  prints the names, percentage and caps of whichever deal it's given. Keeping the deal in the signed
+  file would stop both, but the file's format would change, and so would how a deal is amended.
+- **Should a `takings` correction with no figure in it be refused?** It's accepted, and changes
+  nothing.
 
 ## Rules that must always hold
 

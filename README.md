@@ -20,6 +20,7 @@ signed file for the next reopening:
 
 The recount loses a bonus, so the company repays 1,000.00. The command writes no files. It exits
 with 1 if it refuses the input, 2 for a wrong option or an unreadable file, and 3 if output was lost.
+Always send `--print signed` to a new file, since `>` empties the old one before it's read.
 
 ## How a run is settled
 
@@ -55,8 +56,10 @@ A field that isn't known is refused, and so is `null` for anything but `cap` and
 
 ## The library
 
-The library is all of src/ but main.stet, and uses no files, clock or network. Import its modules by
-path, as [example/demo.stet](example/demo.stet) does.
+The library is all of src/ but main.stet, and uses no files, clock or network. In this project,
+import its modules by path, as [example/demo.stet](example/demo.stet) does. In another, run
+`stet add THIS_FOLDER/src arts/reopening`, and then write `import arts/reopening`,
+`import arts/reopening/deal` and so on.
 
 | Call | Returns |
 |-|-|
@@ -105,15 +108,16 @@ These are proved too:
 
 ### Where the proofs stop
 
-- A bill is known by its name alone, and what was paid by the signed settlement alone. Nothing
-  notices one invoice that's entered under two names, or a reopening from an out-of-date signed file.
+The proofs take the deal, the signed settlement and the corrections as they're given. Nothing
+notices one invoice that's entered under two names, an out-of-date signed file or the wrong deal,
+and each of those can make a wrong payment.
 
 ### Only tested
 
 - The statement's text. Each line is compared with a slow model in src/model.tests, on generated
   runs, and its layout with the example.
-- Reading the three files, including that a printed signed file reads back, and the JSON's field
-  names.
+- Reading the three files, including which fields can be null or left out, that a printed signed
+  file reads back, and the JSON's field names.
 - The command itself: which output it prints, its messages and its exit codes.
 
 ### Checked at run time
