@@ -44,6 +44,8 @@ A field that isn't known is refused, and so is `null` for anything but `cap` and
   category needs a `cap`, and `"cap": null` is no cap.
 - **The signed settlement** has all that the company has been paid so far, every scheduled
   performance and every bill, each under a name of your choice. `refunds` and `canceled` are optional.
+  It may also hold `"deal"`, a whole deal in the deal file's form. `--print signed`, and `to_sign`
+  in the JSON, always hold the deal that was given.
 - **The corrections** are applied in order. Each gives the new figure, and not the difference.
 
 | `type` | Fields | Meaning |

@@ -16,6 +16,11 @@ fn with_example(scene: fn()) {
   })
 }
 
+// The example's signed file, with this text as its "deal".
+fn signed_with(deal: Str) -> Text {
+  "{example_signed.trim_end().trim_suffix("}")}, \"deal\": {deal}}"
+}
+
 fn printed_json(files: Str) -> reopening.Reopening {
   json.decode_strict<reopening.Reopening>(run_command("{files} --print json").stdout)
 }
@@ -59,6 +64,24 @@ test "a later reopening starts from what the first one printed" with scenarios {
       stderr: "reopen: correction 4: bill \"overtime\" is already in the books\n",
     }
   })
+}
+
+test "what's printed to be signed holds the deal that was given" with scenarios {
+  with_example(() => {
+    write_file("signed", each(Text(example_signed), signed_with(example_deal)))
+    next = json.decode_strict<Signed>(run_command("deal signed corrections --print signed").stdout)
+    expect next.deal == json.decode_strict<Deal>(example_deal)
+    expect printed_json("deal signed corrections").to_sign == next
+  })
+}
+
+test "a signed deal that's null is refused" with scenarios {
+  expect_refusal("signed", signed_with("null"), `signed: "deal": is null`)
+}
+
+test "a signed file can still have null for no cap, and for not canceled" {
+  expect fields_that_may_be<Signed>(:null, signed_with(example_deal))
+    == Set.of<Text>(["cap", "canceled"])
 }
 
 test "any signed settlement reads back as it was printed" (signed: Signed) {
@@ -115,7 +138,8 @@ test "null is read only as no cap, or as not canceled" (
   corrections: List<Correction>,
 ) {
   expect fields_that_may_be<Deal>(:null, as_json(deal)).all(field => field == "cap")
-  expect fields_that_may_be<Signed>(:null, as_json(signed)).all(field => field == "canceled")
+  expect fields_that_may_be<Signed>(:null, as_json(signed))
+    .all(field => field is "cap" | "canceled")
   expect fields_that_may_be<List<Correction>>(:null, as_json(corrections)).is_empty()
 }
 
@@ -126,6 +150,10 @@ test "only the optional fields can be left out" {
     == Set.of<Text>(["bonuses", "stagehands", "marketing", "ticketing"])
   expect fields_that_may_be<Signed>(:left_out, example_signed)
     == Set.of<Text>(["refunds", "canceled", "fri", "sat", "sun", "crew", "radio", "fees"])
+  expect fields_that_may_be<Signed>(:left_out, signed_with(example_deal))
+    == fields_that_may_be<Signed>(:left_out, example_signed)
+      .union(fields_that_may_be<Deal>(:left_out, example_deal))
+      .union(Set.of<Text>(["deal"]))
   expect fields_that_may_be<List<Correction>>(:left_out, example_corrections)
     == Set.of<Text>(["refunds", "attendance"])
 

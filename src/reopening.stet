@@ -17,9 +17,10 @@ import ./settlement {
 }
 
 // The books that both parties signed, and all that the company has been paid for the run so far.
-pub data Signed { paid_to_company: Payout, books: Books }
+pub data Signed { paid_to_company: Payout, books: Books, deal: Deal? = none }
 
-pub Signed is Json
+// A deal that was lost on its way to the file mustn't pass for one that was never there.
+pub Signed is Json { null_is_none = false }
 
 // One party's supplemental settlement. `change` is `revised` less `signed`.
 pub data Supplement { signed: Usd, revised: Usd, change: Usd }
@@ -77,6 +78,8 @@ pub fn reopen(deal: Deal, signed: Signed, corrections: [Correction]) -> Reopenin
       and can_settle(deal, corrected(signed.books, corrections)))
   claim if succeeds {
     identical(result.to_sign.books, corrected(signed.books, corrections))
+      and result.to_sign.deal is some(kept)
+      and identical(kept, deal)
   }
 
   // No correction is skipped: each is applied in its turn, or else the first bad one is named.
@@ -146,7 +149,7 @@ pub fn reopen(deal: Deal, signed: Signed, corrections: [Correction]) -> Reopenin
   company = supplement(signed.paid_to_company, after.company)
   venue = supplement(before.venue + underpaid_at_signing, after.venue)
 
-  to_sign = Signed { paid_to_company: after.company, books }
+  to_sign = Signed { paid_to_company: after.company, books, deal }
   payment = payment_for(signed.paid_to_company, after.company)
   Reopening { payment, company, venue, underpaid_at_signing, before, after, to_sign }
 }
