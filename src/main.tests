@@ -75,6 +75,34 @@ test "what's printed to be signed holds the deal that was given" with scenarios 
   })
 }
 
+fn swan_lake() -> Text {
+  example_deal
+    .replace("The Tempest", "Swan Lake")
+    .replace("Lantern Players", "North Ballet")
+    .replace("30000.00", "60000")
+}
+
+test "another show's deal is refused if it doesn't pay what was signed" with scenarios {
+  with_example(() => {
+    write_file("deal", swan_lake())
+    write_file("corrections", "[]")
+    expect run_command("deal signed corrections") == CommandResult {
+      exit_code: 1,
+      stderr: "reopen: the signed settlement holds no deal, and the company was paid 26,600.00 "
+        + "where this deal pays 50,000.00. If it's the right one, add the deal to the signed "
+        + "file, as \"deal\"\n",
+    }
+  })
+}
+
+test "a deal that differs from the signed one is refused" with scenarios {
+  expect_refusal(
+    "signed",
+    signed_with(example_deal.replace(`"venue": 100`, `"venue": 0`)),
+    `the deal differs from the one in the signed settlement, in "cancellation"`,
+  )
+}
+
 test "a signed deal that's null is refused" with scenarios {
   expect_refusal("signed", signed_with("null"), `signed: "deal": is null`)
 }
