@@ -247,6 +247,28 @@ pub proof fn the_order_of_the_books_changes_nothing(deal: Deal, one: Books, othe
   prove allowed_cents(deal, one.bills.values()) == allowed_cents(deal, other.bills.values())
 }
 
+// What a reopening gives to be signed opens with its own deal, and moves no more money.
+pub proof fn what_was_signed_opens_with_its_own_deal(
+  deal: Deal,
+  signed: Signed,
+  corrections: [Correction],
+) {
+  require reopen(deal, signed, corrections) succeeds
+
+  spec paid = reopen(deal, signed, corrections).to_sign
+
+  claim reopen(deal, paid, []) returns again and again.payment == :nothing
+}
+
+// So does a settlement that holds no deal and was paid in full, which is what older signed files
+// are.
+pub proof fn a_paid_settlement_opens_without_a_signed_deal(deal: Deal, signed: Signed) {
+  require signed.deal is none, can_settle(deal, signed.books)
+  require signed.paid_to_company.units == payout_cents(deal, signed.books)
+
+  claim reopen(deal, signed, []) returns again and again.payment == :nothing
+}
+
 // If the manager enters the same corrections again after paying, they're refused or move no money.
 pub proof fn the_same_corrections_are_never_paid_twice(
   deal: Deal,

@@ -82,6 +82,13 @@ pub fn reopen(deal: Deal, signed: Signed, corrections: [Correction]) -> Reopenin
       and identical(kept, deal)
   }
 
+  // Nothing is settled under a deal that isn't the signed one. If none was signed, only the
+  // corrections can move money.
+  claim if succeeds and signed.deal is some(agreed) { agreed == deal }
+  claim if succeeds and signed.deal is none {
+    signed.paid_to_company.units == payout_cents(deal, signed.books)
+  }
+
   // No correction is skipped: each is applied in its turn, or else the first bad one is named.
   claim if succeeds {
     is_replay(signed.books, corrections, result.to_sign.books)
