@@ -56,6 +56,16 @@ A field that isn't known is refused, and so is `null` for anything but `cap` and
 | `new_bill` | `bill`, `category`, `amount`, `submitted` | Adds a bill, or an increase to an earlier one, under a new name |
 | `reduced_bill` | `bill`, `amount` | Lowers a bill, or withdraws it with 0 |
 
+### The right deal
+
+- If the signed settlement holds a deal, the one that's given has to equal it. Otherwise it's
+  refused before the books are looked at, with the first field that differs, in the order of
+  [the example's](example/deal.json). Values are compared: 70 equals 70.00, the categories may be in
+  any order, the bonuses may not, and no `bonuses` equals an empty list.
+- If the deals match, a wrong `paid_to_company` is made good. To amend a deal, change it in both files.
+- If the signed settlement holds no deal, `paid_to_company` has to be exactly what the given deal
+  pays on the signed books. If it isn't, and the deal is the right one, add it to the signed file.
+
 ## The library
 
 The library is all of src/ but main.stet, and uses no files, clock or network. In this project,

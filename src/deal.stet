@@ -47,3 +47,33 @@ pub Category is StandIn {
 
 // Earned when the whole run's attendance is at least `attendance`.
 pub data Bonus { attendance: Attendance, amount: Amount }
+
+// The deal's fields, in the order in which two deals are compared.
+pub type Term =
+  | show
+  | company
+  | venue
+  | performances
+  | guarantee
+  | share
+  | cancellation
+  | expense_deadline
+  | expenses
+  | bonuses
+
+pub fn first_difference(one: Deal, other: Deal) -> Term? {
+  // A field that's added to Deal can't be forgotten here.
+  claim (result is none) == (one == other)
+
+  if one.show != other.show { return :show }
+  if one.company != other.company { return :company }
+  if one.venue != other.venue { return :venue }
+  if one.performances != other.performances { return :performances }
+  if one.guarantee != other.guarantee { return :guarantee }
+  if one.share != other.share { return :share }
+  if one.cancellation != other.cancellation { return :cancellation }
+  if one.expense_deadline != other.expense_deadline { return :expense_deadline }
+  if one.expenses != other.expenses { return :expenses }
+  if one.bonuses != other.bonuses { return :bonuses }
+  none
+}

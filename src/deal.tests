@@ -1,5 +1,25 @@
-import ./samples { sample_deal }
+import ./samples { march, sample_deal }
 
 test "a deal that's written as JSON reads back, with its caps and its uncapped category" {
   expect json.decode_strict<Deal>(json.encode(sample_deal())) == sample_deal()
+}
+
+test "the first field that differs is named, for every set of fields" {
+  changed = List.filled_by(10, _ => each(false, true))
+  var other = sample_deal()
+  if changed[0] { other.show = "the tempest" }
+  if changed[1] { other.company += " " }
+  if changed[2] { other.venue = "" }
+  if changed[3] { other.performances = 4 }
+  if changed[4] { other.guarantee = 30_000.01 }
+  if changed[5] { other.share = 70.01 }
+  if changed[6] { other.cancellation.force_majeure = 0 }
+  if changed[7] { other.expense_deadline = march(23) }
+  if changed[8] { other.expenses["ticketing"].cap = 0 }
+  if changed[9] { other.bonuses.reverse() }
+
+  order =
+    "show company venue performances guarantee share cancellation expense_deadline expenses bonuses"
+  expect first_difference(sample_deal(), other)?.name
+    == order.words().get(changed.find(true) else 10)
 }

@@ -103,6 +103,31 @@ test "a deal that differs from the signed one is refused" with scenarios {
   )
 }
 
+test "a wrong signed amount is made good if the deals have the same values" with scenarios {
+  reordered = example_deal
+    .replace(`"stagehands": { "cap": 6000.00 },`, "")
+    .replace(`"cap": null }`, `"cap": null }, "stagehands": { "cap": 6000 }`)
+    .replace(`"share": 70`, `"share": 70.00`)
+  with_example(() => {
+    write_file("signed", signed_with(reordered).replace("26600.00", "26000"))
+    write_file("corrections", "[]")
+    reopened = printed_json("deal signed corrections")
+    expect (reopened.underpaid_at_signing, reopened.payment) == (600, :venue_pays(600))
+
+    // The categories are in the order of the deal that was given.
+    expect reopened.to_sign.deal?.expenses.keys() == ["stagehands", "marketing", "ticketing"]
+  })
+}
+
+test "a deal that leaves out its bonuses equals one with an empty list" with scenarios {
+  (others, _) = example_deal.cut_text(`"bonuses"`)
+  with_example(() => {
+    write_file("deal", others.trim_end().trim_suffix(",") + "}")
+    write_file("signed", signed_with(others + `"bonuses": []}`))
+    expect printed_json("deal signed corrections").payment == :venue_pays(3_400)
+  })
+}
+
 test "a signed deal that's null is refused" with scenarios {
   expect_refusal("signed", signed_with("null"), `signed: "deal": is null`)
 }

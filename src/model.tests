@@ -244,10 +244,21 @@ test "a series of reopenings agrees with the model" (
   closing_night: Run,
   first_payment: Cents,
   rounds: [List<Step>; 2],
+  holds_deal: Bool,
 ) {
   deal = real_deal(terms)
   var run = closing_night, paid = Int(first_payment)
   var signed = Signed { paid_to_company: Usd.units(paid), books: real_books(run) }
+
+  // Without its deal, only the right amount opens. The manager then adds the deal.
+  due = model_figures(terms, run).company
+  if not holds_deal and paid != due {
+    expect reopen(deal, signed, []) fails :unconfirmed_deal(stated, payout)
+      and (stated.units, payout.units) == (paid, due)
+  }
+
+  if holds_deal or paid != due { signed.deal = deal }
+
   for steps in rounds {
     was = model_figures(terms, run)
     corrections = steps.filter_map(step => take_step(edit run, step))

@@ -17,6 +17,9 @@ pub type Percent = Hundredths where 0 <= it <= 100
 // 100%, in a Percent's units.
 pub const whole = 10_000
 
+// An amount as people read it, such as 26,600.00.
+internal fn dollars(amount: Usd) -> Text { amount.text().with_commas() }
+
 // Rounds to the nearest cent, and up from half a cent.
 pub fn percent_of(amount: Amount, percent: Percent) -> Amount {
   claim result.units == (amount.units * percent.units + 5_000) / 10_000

@@ -7,9 +7,9 @@ must not panic
 import json { Json }
 import ./books { Books }
 import ./corrections { Correction, Refusal, apply, keeps_bills }
-import ./deal { Deal }
+import ./deal { Deal, Term, first_difference }
 import ./expenses { billed_cents }
-import ./money { Usd, max_amount }
+import ./money { Usd, dollars, max_amount }
 import ./problem { Problem, can_settle, has_problem }
 import ./replay { is_first_refused, is_replay, none_refused }
 import ./settlement {
@@ -17,6 +17,7 @@ import ./settlement {
 }
 
 // The books that both parties signed, and all that the company has been paid for the run so far.
+// Without its `deal`, it can only be reopened under one that pays exactly that on those books.
 pub data Signed { paid_to_company: Payout, books: Books, deal: Deal? = none }
 
 // A deal that was lost on its way to the file mustn't pass for one that was never there.
@@ -43,14 +44,22 @@ pub data Reopening {
 pub Reopening is Json
 
 pub type ReopenError =
+  | different_deal(Term)
   | in_signed_books(Problem)
+  | unconfirmed_deal(paid: Payout, payout: Payout)
   | in_correction(index: Size, Refusal)
   | in_corrected_books(Problem)
 
 pub ReopenError is Shown {
   fn text(self) -> Text {
     match self {
+      :different_deal(term) =>
+        "the deal differs from the one in the signed settlement, in \"{term.name}\""
       :in_signed_books(problem) => "in the signed settlement, {problem}"
+      :unconfirmed_deal(paid, payout) =>
+        "the signed settlement holds no deal, and the company was paid {dollars(paid)} "
+          + "where this deal pays {dollars(payout)}. "
+          + "If it's the right one, add the deal to the signed file, as \"deal\""
       :in_correction(index, refusal) => "correction {index + 1}: {refusal}"
       :in_corrected_books(problem) => "after the corrections, {problem}"
     }
@@ -66,6 +75,12 @@ pub spec fn received_cents(signed: Signed, payment: Payment) -> Int {
   }
 }
 
+// The settlement holds this deal, or else it holds none and this one pays just what was paid.
+pub spec fn was_signed_under(deal: Deal, signed: Signed) -> Bool {
+  agreed = signed.deal else return signed.paid_to_company.units == payout_cents(deal, signed.books)
+  agreed == deal
+}
+
 // Applies the corrections in order, and settles the whole run again. Either all of them are applied
 // or the call fails.
 pub fn reopen(deal: Deal, signed: Signed, corrections: [Correction]) -> Reopening
@@ -73,7 +88,8 @@ pub fn reopen(deal: Deal, signed: Signed, corrections: [Correction]) -> Reopenin
   claim never panics
   claim terminates
   claim succeeds
-    == (can_settle(deal, signed.books)
+    == (was_signed_under(deal, signed)
+      and can_settle(deal, signed.books)
       and none_refused(signed.books, corrections)
       and can_settle(deal, corrected(signed.books, corrections)))
   claim if succeeds {
@@ -87,6 +103,20 @@ pub fn reopen(deal: Deal, signed: Signed, corrections: [Correction]) -> Reopenin
   claim if succeeds and signed.deal is some(agreed) { agreed == deal }
   claim if succeeds and signed.deal is none {
     signed.paid_to_company.units == payout_cents(deal, signed.books)
+  }
+
+  // The deals are compared first, then the signed books are checked, and then the signed amount.
+  claim if signed.deal is some(agreed) and first_difference(agreed, deal) is some(term) {
+    fails :different_deal(named) and named == term
+  }
+
+  claim if fails :different_deal(_) { signed.deal is some(agreed) and agreed != deal }
+  claim (fails :unconfirmed_deal(_, _))
+    == (signed.deal is none
+      and can_settle(deal, signed.books)
+      and not was_signed_under(deal, signed))
+  claim if fails :unconfirmed_deal(paid, payout) {
+    paid == signed.paid_to_company and payout.units == payout_cents(deal, signed.books)
   }
 
   // No correction is skipped: each is applied in its turn, or else the first bad one is named.
@@ -147,7 +177,17 @@ pub fn reopen(deal: Deal, signed: Signed, corrections: [Correction]) -> Reopenin
     result.payment == :nothing
   }
 
+  if signed.deal is some(agreed) and first_difference(agreed, deal) is some(term) {
+    fail :different_deal(term)
+  }
+
   before = settle(deal, signed.books) catch problem { fail :in_signed_books(problem) }
+
+  // With no deal to compare, a mistake in the signed amount can't be told from the wrong deal.
+  if signed.deal is none and signed.paid_to_company != before.company {
+    fail :unconfirmed_deal(signed.paid_to_company, before.company)
+  }
+
   books = corrected(signed.books, corrections)
   after = settle(deal, books) catch problem { fail :in_corrected_books(problem) }
 

@@ -81,9 +81,29 @@ test "corrections that are entered again move no more money" {
 }
 
 test "a mistake in the signed payment is reported and made good" {
-  reopened = reopen(sample_deal(), Signed { ..closing_night(), paid_to_company: 35_900 }, [])
+  signed = Signed { ..closing_night(), paid_to_company: 35_900, deal: sample_deal() }
+  reopened = reopen(sample_deal(), signed, [])
   expect (reopened.underpaid_at_signing, reopened.payment) == (100, :venue_pays(100))
   expect reopened.venue == Supplement { signed: 14_100, revised: 14_000, change: -100 }
+}
+
+test "a different deal is refused before the books are looked at" {
+  signed = Signed { ..closing_night(), deal: sample_deal() }
+  longer_run = Deal { ..sample_deal(), performances: 4 }
+  expect reopen(longer_run, signed, []) fails :different_deal(:performances)
+}
+
+test "a deal that's amended in both places is made good" {
+  amended = Deal { ..sample_deal(), share: 72 }
+  expect reopen(amended, Signed { ..closing_night(), deal: amended }, []).payment
+    == :venue_pays(1_000)
+}
+
+test "with no signed deal, an amount that's a cent off is refused before any correction" {
+  paid: Payout = each(35_999.99, 36_000.01)
+  signed = Signed { ..closing_night(), paid_to_company: paid }
+  expect reopen(sample_deal(), signed, [refunds("mon", 1)]) fails :unconfirmed_deal(was, due)
+    and (was, due) == (paid, 36_000)
 }
 
 test "the books only have to make sense after the last correction" {

@@ -5,7 +5,7 @@ pub module
 import unicode
 import ./deal { Deal }
 import ./expenses { CategorySplit }
-import ./money { Usd }
+import ./money { Usd, dollars }
 import ./reopening { Payment, Reopening }
 
 type Row = List<Text>
@@ -104,8 +104,6 @@ fn amounts(label: Str, before: Usd, after: Usd) -> Row {
 }
 
 fn deduction(label: Str, before: Usd, after: Usd) -> Row { amounts(label, -before, -after) }
-
-fn dollars(amount: Usd) -> Text { amount.text().with_commas() }
 
 fn columns(rows: [Row]) -> Text {
   unicode.format_table(rows, [:left, :right, :right, :right, :right, :right])

@@ -8,7 +8,7 @@ import ./settlement { Payout }
 
 // The statement's lines, with single spaces between the columns. The right payout is 36,000.
 fn lines_after_paying(deal: Deal, paid_to_company: Payout) -> List<Text> {
-  reopened = reopen(deal, Signed { paid_to_company, books: sample_books() }, [])
+  reopened = reopen(deal, Signed { paid_to_company, books: sample_books(), deal }, [])
   statement(deal, reopened).lines().map(text => text.words().list().join(" "))
 }
 
@@ -39,7 +39,7 @@ test "a percentage loses only the zeros after its point" {
 
 test "a deal with no expenses has no table of them" {
   deal = Deal { ..sample_deal(), expenses: Map() }
-  signed = Signed { paid_to_company: 0, books: Books { ..sample_books(), bills: Map() } }
+  signed = Signed { paid_to_company: 0, books: Books { ..sample_books(), bills: Map() }, deal }
   expect not statement(deal, reopen(deal, signed, [])).contains("Revised expenses")
 }
 
@@ -65,7 +65,7 @@ test "the widest swing that the limits allow is printed exactly" {
   deal.performances = 1
   night = Performance { sales: max_amount, attendance: 0, canceled: :company }
   books = Books { performances: Map.of_pairs([("fri", night)]), bills: Map() }
-  reopened = reopen(deal, Signed { paid_to_company: 0, books }, [
+  reopened = reopen(deal, Signed { paid_to_company: 0, books, deal }, [
     :played(Played { performance: "fri", attendance: Int.max_value() }),
     :takings(NewTakings { performance: "fri", refunds: max_amount }),
     :new_bill(NewBill {

@@ -15,8 +15,8 @@ def save(path, value):
         json.dump(value, file)
 
 
-def reopen(output):
-    command = [os.environ["PROGRAM"], "deal", "signed", "corrections", "--print", output]
+def reopen(output, signed="signed", corrections="corrections"):
+    command = [os.environ["PROGRAM"], "deal", signed, corrections, "--print", output]
     return subprocess.run(command, check=True, stdout=subprocess.PIPE, text=True).stdout
 
 
@@ -48,3 +48,8 @@ assert reopened["payment"] == {"company_repays": 50 * COUNT}
 assert reopened["venue"]["revised"] == 370 * COUNT
 assert json.loads(reopen("signed")) == reopened["to_sign"]
 assert reopen("statement").endswith(f"Company repays Venue {50 * COUNT:,}.00.\n")
+
+# The next signed file holds the deal, which is compared category by category.
+save("next", reopened["to_sign"])
+save("none", [])
+assert json.loads(reopen("json", "next", "none"))["payment"] == "nothing"
