@@ -30,6 +30,13 @@ test "an underpayment has a line of its own, and is paid" {
   expect lines.last() == "Harbor Arts Center pays Lantern Players 0.01."
 }
 
+test "a statement has the names and the terms of the deal that was reopened" {
+  reopened = reopen(sample_deal(), Signed { paid_to_company: 36_000, books: sample_books() }, [])
+  other = Deal { ..sample_deal(), show: "Swan Lake", company: "North Ballet", share: 50 }
+  printed = statement(other, reopened)
+  expect ["The Tempest", "Lantern Players", "Share at 70%"].all(text => printed.contains(text))
+}
+
 test "a percentage loses only the zeros after its point" {
   expect lines_after_paying(Deal { ..sample_deal(), share: 100 }, 0)
     .has("Share at 100% 50,000.00 50,000.00 0.00")
