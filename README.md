@@ -77,7 +77,7 @@ import its modules by path, as [example/demo.stet](example/demo.stet) does. In a
 |-|-|
 | `settlement.settle(deal, books)` | A `Settlement`, as on closing night |
 | `reopening.reopen(deal, signed, corrections)` | A `Reopening`: each party's supplement, the payment that's due, the settlements before and after, and what to sign |
-| `statement.statement(deal, reopened)` | The statement, as text |
+| `statement.statement(reopened)` | The statement, as text, under the deal that was reopened |
 
 ## What's proved, and what's only tested
 
@@ -134,6 +134,6 @@ and each of those can make a wrong payment.
 
 ### Checked at run time
 
-`statement` has to be given the deal that the `Reopening` came from. It panics if that deal has
-expenses but lacks one of the reopening's categories, or if a `Reopening` that was built by hand
-overflows. It notices no other mismatch.
+Only `reopen` builds a `Reopening`, and a caller can't change its fields. One that's decoded from
+JSON has to hold a deal, but is otherwise taken as it's written. If that JSON was edited, `statement`
+panics on a category that the deal lacks or on figures that overflow, and notices no other mismatch.

@@ -26,7 +26,7 @@ fn demo() -> Text {
 
   // The share falls from 6,000 to 4,200, but the company keeps its guarantee.
   reopened = reopen(deal, signed, [:takings(NewTakings { performance: "gala", refunds: 3_000 })])
-  statement(deal, reopened)
+  statement(reopened)
 }
 
 expect demo().ends_with("Northern Ballet Tour repays Harbor Arts Center 1,000.00.\n")

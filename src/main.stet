@@ -54,7 +54,7 @@ fn run(options: Options) {
   }
 
   output = match options.print {
-    :statement => statement(deal, reopened)
+    :statement => statement(reopened)
     :json => as_json(reopened)
     :signed => as_json(reopened.to_sign)
   }

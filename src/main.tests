@@ -128,6 +128,14 @@ test "a deal that leaves out its bonuses equals one with an empty list" with sce
   })
 }
 
+test "a reopening isn't read back without its deal" {
+  var document = json.parse(example_reopening).tree()
+  var to_sign = copy (document.get("to_sign") else panic("the example has one"))
+  _ = to_sign.remove("deal")
+  _ = document.put("to_sign", to_sign)
+  expect json.decode_strict<reopening.Reopening>(document.json()) fails json.Error { .. }
+}
+
 test "a signed deal that's null is refused" with scenarios {
   expect_refusal("signed", signed_with("null"), `signed: "deal": is null`)
 }

@@ -271,7 +271,7 @@ test "a series of reopenings agrees with the model" (
     expect reopened.venue.signed.units == was.company + was.venue - paid
     expect reopened.to_sign.books == real_books(run)
 
-    printed = statement(deal, reopened).lines().map(text => text.words().list().join(" "))
+    printed = statement(reopened).lines().map(text => text.words().list().join(" "))
     expect printed.filter(text => not text.is_empty()) == model_statement(terms, was, now, paid)
 
     match reopened.payment {

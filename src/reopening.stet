@@ -29,17 +29,21 @@ pub data Supplement { signed: Usd, revised: Usd, change: Usd }
 // The money that has to change hands now. Its amount is always above zero.
 pub type Payment = nothing | venue_pays(Usd) | company_repays(Usd)
 
-pub data Reopening {
-  payment: Payment,
-  company: Supplement,
-  venue: Supplement,
+// Other modules can't change its fields, so its figures stay with the deal that they came from.
+pub type Reopening {
+  pub readonly payment: Payment,
+  pub readonly company: Supplement,
+  pub readonly venue: Supplement,
   // The part of the company's change that no correction caused, because what it was paid didn't
   // follow from the signed books. It's negative if the company was overpaid.
-  underpaid_at_signing: Usd,
-  before: Settlement,  // the signed books, settled again
-  after: Settlement,
-  to_sign: Signed,  // where a later reopening starts, once the payment is made
+  pub readonly underpaid_at_signing: Usd,
+  pub readonly before: Settlement,  // the signed books, settled again
+  pub readonly after: Settlement,
+  pub readonly to_sign: Signed,  // where a later reopening starts, once the payment is made
 }
+  claim @to_sign.deal is not none
+
+pub fn Reopening.deal(self) -> read Deal { @to_sign.deal else never }
 
 pub Reopening is Json
 

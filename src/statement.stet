@@ -10,8 +10,8 @@ import ./reopening { Payment, Reopening }
 
 type Row = List<Text>
 
-// `reopened` has to come from `deal`.
-pub fn statement(deal: Deal, reopened: Reopening) -> Text {
+pub fn statement(reopened: Reopening) -> Text {
+  deal = reopened.deal()
   heading: List<Row> = [["", "Signed", "Revised", "Change"]]
   comparison =
     heading + basis_rows(deal, reopened) + company_rows(deal, reopened) + venue_rows(deal, reopened)

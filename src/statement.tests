@@ -9,7 +9,7 @@ import ./settlement { Payout }
 // The statement's lines, with single spaces between the columns. The right payout is 36,000.
 fn lines_after_paying(deal: Deal, paid_to_company: Payout) -> List<Text> {
   reopened = reopen(deal, Signed { paid_to_company, books: sample_books(), deal }, [])
-  statement(deal, reopened).lines().map(text => text.words().list().join(" "))
+  statement(reopened).lines().map(text => text.words().list().join(" "))
 }
 
 test "a correct settlement needs no payment" {
@@ -32,8 +32,7 @@ test "an underpayment has a line of its own, and is paid" {
 
 test "a statement has the names and the terms of the deal that was reopened" {
   reopened = reopen(sample_deal(), Signed { paid_to_company: 36_000, books: sample_books() }, [])
-  other = Deal { ..sample_deal(), show: "Swan Lake", company: "North Ballet", share: 50 }
-  printed = statement(other, reopened)
+  printed = statement(reopened)
   expect ["The Tempest", "Lantern Players", "Share at 70%"].all(text => printed.contains(text))
 }
 
@@ -47,7 +46,7 @@ test "a percentage loses only the zeros after its point" {
 test "a deal with no expenses has no table of them" {
   deal = Deal { ..sample_deal(), expenses: Map() }
   signed = Signed { paid_to_company: 0, books: Books { ..sample_books(), bills: Map() }, deal }
-  expect not statement(deal, reopen(deal, signed, [])).contains("Revised expenses")
+  expect not statement(reopen(deal, signed, [])).contains("Revised expenses")
 }
 
 test "a name can't add a line" {
@@ -84,5 +83,5 @@ test "the widest swing that the limits allow is printed exactly" {
   ])
 
   expect reopened.payment == :venue_pays(max_amount * 2)
-  expect statement(deal, reopened).contains("-40,000,000,000,000,000.00")
+  expect statement(reopened).contains("-40,000,000,000,000,000.00")
 }
