@@ -288,6 +288,40 @@ test "a bad correction is refused" with scenarios {
   expect_refusal("corrections", "[{correction}]", message)
 }
 
+fn new_bill(name: Str, amount: Int) -> Text {
+  `{"type": "new_bill", "bill": "NAME", "category": "ticketing", "amount": AMOUNT, "submitted": "2026-03-08"}`
+    .replace("AMOUNT", "{amount}")
+    .replace("NAME", name)
+}
+
+test "a bill that's entered again with other capitals or spaces is refused" with scenarios {
+  name = each("Fees", " FEES ", "fees  ")
+  expect_refusal(
+    "corrections",
+    "[{new_bill(name, 1_500)}]",
+    "correction 1: bill \"{name}\" is already in the books, as \"fees\"",
+  )
+}
+
+test "so is one that respells a bill which the same list added and withdrew" with scenarios {
+  withdrawal = `{"type": "reduced_bill", "bill": "INV-104", "amount": 0}`
+  expect_refusal(
+    "corrections",
+    "[{new_bill("INV-104", 80)}, {withdrawal}, {new_bill("inv-104", 80)}]",
+    `correction 3: bill "inv-104" is already in the books, as "INV-104"`,
+  )
+}
+
+test "a signed file with two spellings of a bill still opens" with scenarios {
+  twice = `"Fees": {"category": "ticketing", "amount": 1500, "submitted": "2026-03-08"}, "fees"`
+  withdrawal = `{"type": "reduced_bill", "bill": "Fees", "amount": 0}`
+  with_example(() => {
+    write_file("signed", example_signed.replace(`"fees"`, twice).replace("26600.00", "25550"))
+    write_file("corrections", "[{withdrawal}, {new_bill("fees 2", 100)}]")
+    expect printed_json("deal signed corrections").payment == :venue_pays(980)
+  })
+}
+
 test "a corrected figure that's null is refused" with scenarios {
   figure = each("refunds", "sales", "attendance")
   expect_refusal(
