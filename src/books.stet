@@ -17,3 +17,7 @@ pub data Performance {
 }
 
 pub data Bill { category: Text, amount: Amount, submitted: time.Date }
+
+// Two names are spellings of one bill if they have the same key: only the capitals A to Z, and the
+// spaces at either end, may differ.
+pub fn bill_key(name: Str) -> Text { name.trim_chars(" ").lower_ascii() }

@@ -4,7 +4,7 @@ pub module
 
 import json { Json }
 import time
-import ./books { Bill, Books, Performance }
+import ./books { Bill, Books, Performance, bill_key }
 import ./deal { Attendance, Cause }
 import ./money { Amount }
 
@@ -81,6 +81,14 @@ pub spec fn keeps_bills(before: Books, after: Books) -> Bool {
       and kept.amount <= bill.amount
       and kept.submitted == bill.submitted
       and kept.category == bill.category
+  }
+}
+
+// No bill that was added is a spelling of any other, old or new.
+pub spec fn adds_no_respelling(before: Books, after: Books) -> Bool {
+  every name, _ in after.bills {
+    before.bills.has(name)
+      or every other, _ in after.bills { other == name or bill_key(other) != bill_key(name) }
   }
 }
 

@@ -6,7 +6,7 @@ must not panic
 
 import json { Json }
 import ./books { Books }
-import ./corrections { Correction, Refusal, apply, keeps_bills }
+import ./corrections { Correction, Refusal, adds_no_respelling, apply, keeps_bills }
 import ./deal { Deal, Term, first_difference }
 import ./expenses { billed_cents }
 import ./money { Usd, dollars, max_amount }
@@ -132,6 +132,9 @@ pub fn reopen(deal: Deal, signed: Signed, corrections: [Correction]) -> Reopenin
   claim if fails :in_correction(index, refusal) {
     is_first_refused(signed.books, corrections, index, refusal)
   }
+
+  // One invoice can't come in again with other capitals or spaces.
+  claim if succeeds { adds_no_respelling(signed.books, result.to_sign.books) }
 
   // A problem is blamed on the books that have it.
   claim if fails :in_signed_books(reason) { has_problem(deal, signed.books, reason) }

@@ -1,7 +1,7 @@
 import ./corrections { Canceled, NewBill, NewTakings, ReducedBill }
 import ./deal { Cause }
 import ./money { Amount }
-import ./samples { march, sample_books, sample_deal }
+import ./samples { bill, march, sample_books, sample_deal }
 
 fn closing_night() -> Signed { Signed { paid_to_company: 36_000, books: sample_books() } }
 
@@ -137,4 +137,52 @@ test "a failure says where the problem is" {
   expect reopen(sample_deal(), closing_night(), [refunds("sun", 16_000)]) fails :in_corrected_books(
     :refunds_exceed_sales("sun")
   )
+}
+
+// Each row holds one invoice's names. No two rows are the same invoice, however alike they look.
+const invoices: [[Str; 3]; 8] = [
+  ["az fee", "AZ FEE", "aZ Fee"],
+  ["az  fee", "AZ  FEE", "Az  fee"],
+  ["\taz fee", "\tAZ FEE", "\tAz fee"],
+  ["az fee\u{A0}", "AZ FEE\u{A0}", "Az fee\u{A0}"],
+  ["café", "CAFé", "Café"],
+  ["cafÉ", "CAFÉ", "CafÉ"],
+  ["@a", "@A", "@a "],
+  ["", " ", "  "],
+]
+
+type Invoice = Int where 0 <= it < 8
+type Few = Int where 0 <= it < 3
+data Spelling { invoice: Invoice, capitals: Few, before: Few, after: Few }
+
+fn Spelling.name(self) -> Text {
+  " ".repeat(@before) + invoices[@invoice][@capitals] + " ".repeat(@after)
+}
+
+test "a new bill is refused just when its invoice is in the books, under any spelling" (
+  in_signed: List<Spelling>,
+  added: List<Spelling>,
+) {
+  var signed = closing_night()
+  for spelling in in_signed {
+    signed.books.bills[spelling.name()] = bill("ticketing", 0, 8)
+  }
+
+  var entered = in_signed, corrections = List<Correction>()
+  for spelling in added {
+    name = spelling.name()
+    new = NewBill { bill: name, category: "ticketing", amount: 0, submitted: march(8) }
+    longer = corrections + [:new_bill(new)]
+    earlier = entered.filter(other => other.invoice == spelling.invoice).map(other => other.name())
+    if earlier.first() is some(first) {
+      taken = if earlier.has(name) { name } else { first }
+      expect reopen(sample_deal(), signed, longer) fails :in_correction(at, refusal)
+        and at == corrections.size
+        and "{refusal}".contains("\"{taken}\"")
+    } else {
+      expect reopen(sample_deal(), signed, longer).to_sign.books.bills.keys().last() == name
+      corrections = longer
+      entered.push(spelling)
+    }
+  }
 }
