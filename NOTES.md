@@ -2,8 +2,6 @@
 
 ## Open questions about the spec
 
-- **What makes two bills the same bill?** Only their names, compared exactly. An invoice that's
-  entered as both "crew" and "Crew" counts twice, since two real bills can agree in all else.
 - **Should a `takings` correction with no figure in it be refused?** It's accepted, and changes
   nothing.
 
@@ -20,6 +18,8 @@
 7. No money moves under a deal that differs from the one that the signed settlement holds.
 8. A signed file that `--print signed` wrote, in any version, opens with its own deal, and with no
    corrections moves no money.
+9. No correction adds a bill whose name differs from an earlier one's only in the capitals A to Z,
+   or in spaces at either end.
 
 ## Other rules that a user would notice
 
@@ -41,6 +41,8 @@
 - Reducing a bill frees its room under the cap, for on-time bills that had run over.
 - A bill's submission date is taken as the manager gives it. To mend a wrong date or category,
   reduce the bill to 0 and add it again under a new name.
+- If a new bill's name matches several in the books, the refusal gives the one that's spelled the
+  same, or else the first. A tab or a no-break space doesn't count as a space.
 - A bill in a category that the deal doesn't list is refused. To have the venue bear it, list the
   category with a cap of 0.
 - Canceling a performance refunds nothing by itself. Its unrefunded sales still count as takings.

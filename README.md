@@ -56,6 +56,11 @@ A field that isn't known is refused, and so is `null` for anything but `cap` and
 | `new_bill` | `bill`, `category`, `amount`, `submitted` | Adds a bill, or an increase to an earlier one, under a new name |
 | `reduced_bill` | `bill`, `amount` | Lowers a bill, or withdraws it with 0 |
 
+A `new_bill` is refused if the books already have its name, ignoring the capitals A to Z and spaces
+at either end. That includes withdrawn bills, and those added earlier in the list. Any other
+respelling goes unnoticed. Names are kept as they're written, `reduced_bill` needs the exact one,
+and a signed file may have both "fees" and "Fees".
+
 ### The right deal
 
 - If the signed settlement holds a deal, the one that's given has to equal it. Otherwise it's

@@ -44,6 +44,7 @@ pub type Refusal =
   | unknown_performance(Text)
   | unknown_bill(Text)
   | duplicate_bill(Text)
+  | respelled_bill(entered: Text, in_books: Text)
   | bill_raised(Text)
 
 pub Refusal is Shown {
@@ -52,6 +53,8 @@ pub Refusal is Shown {
       :unknown_performance(name) => "there's no performance \"{name}\""
       :unknown_bill(name) => "there's no bill \"{name}\""
       :duplicate_bill(name) => "bill \"{name}\" is already in the books"
+      :respelled_bill(entered, in_books) =>
+        "bill \"{entered}\" is already in the books, as \"{in_books}\""
       :bill_raised(name) => "bill \"{name}\" can't be raised, so enter the increase as a new bill"
     }
   }
@@ -103,11 +106,25 @@ pub spec fn subject(correction: Correction) -> Text {
   }
 }
 
-// Why a correction has to be refused, given what the books hold under its subject's name.
+// The first of the names that has this key.
+pub spec fn first_spelling(names: [Text], key: Text) -> Text? {
+  claim if result is some(found) { names.has(found) and bill_key(found) == key }
+  claim if result is none {
+    every name in names { bill_key(name) != key }
+  }
+
+  last = names.last() else return none
+  if first_spelling(names[..names.size - 1], key) is some(found) { return found }
+  if bill_key(last) == key { last } else { none }
+}
+
+// Why a correction has to be refused, given what the books hold under its subject's name, and the
+// names of all their bills.
 pub spec fn refusal_for(
   correction: Correction,
   performance: Performance?,
   bill: Bill?,
+  bill_names: [Text],
 ) -> Refusal? {
   name = subject(correction)
   match correction {
@@ -116,7 +133,10 @@ pub spec fn refusal_for(
     } else {
       none
     }
-    :new_bill(_) => if bill is none { none } else { :duplicate_bill(name) }
+    :new_bill(_) => {
+      if bill is not none { return :duplicate_bill(name) }
+      :respelled_bill(name, try first_spelling(bill_names, bill_key(name)))
+    }
     :reduced_bill(change) => {
       was = bill else return :unknown_bill(name)
       if change.amount <= was.amount { none } else { :bill_raised(name) }
@@ -162,10 +182,40 @@ pub spec fn bill_after(correction: Correction, name: Text, entry: Bill?) -> Bill
   }
 }
 
-pub fn apply(edit books: Books, correction: Correction) fails Refusal {
+// The bills' names, in order, after a correction that's accepted.
+pub spec fn bill_names_after(correction: Correction, names: [Text]) -> [Text] {
+  if correction is :new_bill(new) { names + [new.bill] } else { names }
+}
+
+// Books that are being corrected. `spellings` finds a bill's name by its key, so that a new bill
+// isn't compared with every other.
+pub type Draft { pub readonly books: Books, spellings: Map<Text, Text> }
+  claim every key: Text {
+    @spellings.get(key) == first_spelling(@books.bills.keys(), key)
+  }
+
+// The books may already have several spellings of one name.
+pub fn Draft.new(take books: Books) -> Draft {
+  claim identical(result.books, books)
+
+  names = books.bills.keys()
+  var spellings = Map<Text, Text>()
+  for at, name in names {
+    invariant every key: Text { spellings.get(key) == first_spelling(names[..at], key) }
+
+    _ = spellings.get_or_insert(bill_key(name), name)
+  }
+
+  Draft { books, spellings }
+}
+
+pub fn Draft.into_books(take self) -> Books { take @books }
+
+pub fn Draft.apply(edit self, correction: Correction) fails Refusal {
+  spec was = old @books
   spec named = subject(correction)
   spec due =
-    refusal_for(correction, (old books).performances.get(named), (old books).bills.get(named))
+    refusal_for(correction, was.performances.get(named), was.bills.get(named), was.bills.keys())
 
   // It's refused exactly when it has to be, and for the right reason.
   claim succeeds == (due is none)
@@ -174,49 +224,60 @@ pub fn apply(edit books: Books, correction: Correction) fails Refusal {
   // It sets every figure that it gives, and keeps the others.
   claim if succeeds {
     every name: Text {
-      books.performances.get(name)
-        == performance_after(correction, name, (old books).performances.get(name))
+      @books.performances.get(name)
+        == performance_after(correction, name, was.performances.get(name))
     }
   }
 
   claim if succeeds {
     every name: Text {
-      books.bills.get(name) == bill_after(correction, name, (old books).bills.get(name))
+      @books.bills.get(name) == bill_after(correction, name, was.bills.get(name))
     }
   }
 
+  claim if succeeds {
+    @books.bills.keys() == bill_names_after(correction, was.bills.keys())
+  }
+
   // Whatever the rules above say, it does none of these harms.
-  claim if fails { identical(books, old books) }
-  claim keeps_bills(old books, books)
-  claim if correction is :new_bill(new) { fails == (old books).bills.has(new.bill) }
-  claim every name: Text {
-    names_performance(correction, name)
-      or books.performances.get(name) == (old books).performances.get(name)
+  claim if fails { identical(@books, was) }
+  claim keeps_bills(was, @books)
+  claim adds_no_respelling(was, @books)
+  claim if correction is :new_bill(new) {
+    fails == any name in was.bills.keys() { bill_key(name) == bill_key(new.bill) }
   }
 
   claim every name: Text {
-    names_bill(correction, name) or books.bills.get(name) == (old books).bills.get(name)
+    names_performance(correction, name)
+      or @books.performances.get(name) == was.performances.get(name)
+  }
+
+  claim every name: Text {
+    names_bill(correction, name) or @books.bills.get(name) == was.bills.get(name)
   }
 
   match correction {
     :takings(change) => {
-      edit performance = find_performance(edit books, change.performance)
+      edit performance = find_performance(edit @books, change.performance)
       performance.sales = change.sales else performance.sales
       performance.refunds = change.refunds else performance.refunds
       performance.attendance = change.attendance else performance.attendance
     }
-    :canceled(change) => find_performance(edit books, change.performance).canceled = change.cause
+    :canceled(change) => find_performance(edit @books, change.performance).canceled = change.cause
     :played(change) => {
-      edit performance = find_performance(edit books, change.performance)
+      edit performance = find_performance(edit @books, change.performance)
       performance.canceled = none
       performance.attendance = change.attendance
     }
     :new_bill(NewBill { bill, category, amount, submitted }) => {
-      if books.bills.has(bill) { fail :duplicate_bill(bill) }
-      books.bills[bill] = Bill { category, amount, submitted }
+      if @books.bills.has(bill) { fail :duplicate_bill(bill) }
+      key = bill_key(bill)
+      if @spellings.get(key) is some(in_books) { fail :respelled_bill(bill, in_books) }
+      @spellings[key] = bill
+      @books.bills[bill] = Bill { category, amount, submitted }
     }
     :reduced_bill(change) => {
-      edit bill = books.bills.get(change.bill) else fail :unknown_bill(change.bill)
+      edit bill = @books.bills.get(change.bill) else fail :unknown_bill(change.bill)
 
       // An increase would borrow the old bill's date, and so get around the deadline.
       if change.amount > bill.amount { fail :bill_raised(change.bill) }

@@ -1,9 +1,9 @@
 import ./samples { bill, march, sample_books }
 
 fn corrected(corrections: [Correction]) -> Books {
-  var books = sample_books()
-  for correction in corrections { apply(edit books, correction) }
-  books
+  var draft = Draft(sample_books())
+  for correction in corrections { draft.apply(correction) }
+  draft.books
 }
 
 fn overtime() -> Correction {

@@ -6,12 +6,12 @@ must not panic
 
 import json { Json }
 import ./books { Books }
-import ./corrections { Correction, Refusal, adds_no_respelling, apply, keeps_bills }
+import ./corrections { Correction, Draft, Refusal, adds_no_respelling, keeps_bills }
 import ./deal { Deal, Term, first_difference }
 import ./expenses { billed_cents }
 import ./money { Usd, dollars, max_amount }
 import ./problem { Problem, can_settle, has_problem }
-import ./replay { is_first_refused, is_replay, none_refused }
+import ./replay { is_first_refused, is_replay, none_refused, replayed_bill_names }
 import ./settlement {
   Payout, Settlement, guarantee_cents, is_settlement_of, payout_cents, settle, takings_cents,
 }
@@ -216,21 +216,25 @@ fn corrected(signed: Books, corrections: [Correction]) -> Books fails ReopenErro
   claim if corrections.is_empty() { succeeds and identical(result, signed) }
   claim succeeds == none_refused(signed, corrections)
   claim if succeeds {
-    is_replay(signed, corrections, result) and keeps_bills(signed, result)
+    is_replay(signed, corrections, result)
+      and keeps_bills(signed, result)
+      and adds_no_respelling(signed, result)
   }
 
   claim if fails error {
     error is :in_correction(at, reason) and is_first_refused(signed, corrections, at, reason)
   }
 
-  var books = signed
+  var draft = Draft(signed)
   for index, correction in corrections {
-    invariant is_replay(signed, corrections[..index], books)
+    invariant is_replay(signed, corrections[..index], draft.books)
+    invariant draft.books.bills.keys() == replayed_bill_names(signed, corrections[..index])
+    invariant adds_no_respelling(signed, draft.books)
 
-    apply(edit books, correction) catch refusal { fail :in_correction(index, refusal) }
+    draft.apply(correction) catch refusal { fail :in_correction(index, refusal) }
   }
 
-  books
+  draft.into_books()
 }
 
 // What a party is left with. The venue's worst case is no takings, the largest payout and the

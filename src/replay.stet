@@ -4,7 +4,9 @@
 pub module
 
 import ./books { Bill, Books, Performance }
-import ./corrections { Correction, Refusal, bill_after, performance_after, refusal_for, subject }
+import ./corrections {
+  Correction, Refusal, bill_after, bill_names_after, performance_after, refusal_for, subject,
+}
 
 pub spec fn replayed_performance(
   signed: Books,
@@ -22,6 +24,11 @@ pub spec fn replayed_performance(
 pub spec fn replayed_bill(signed: Books, corrections: [Correction], name: Text) -> Bill? {
   last = corrections.last() else return signed.bills.get(name)
   bill_after(last, name, replayed_bill(signed, corrections[..corrections.size - 1], name))
+}
+
+pub spec fn replayed_bill_names(signed: Books, corrections: [Correction]) -> [Text] {
+  last = corrections.last() else return signed.bills.keys()
+  bill_names_after(last, replayed_bill_names(signed, corrections[..corrections.size - 1]))
 }
 
 // `books` hold just what all of the corrections leave, and nothing else.
@@ -43,6 +50,7 @@ pub spec fn refusal_after(
     correction,
     replayed_performance(signed, earlier, name),
     replayed_bill(signed, earlier, name),
+    replayed_bill_names(signed, earlier),
   )
 }
 
