@@ -322,6 +322,17 @@ test "a signed file with two spellings of a bill still opens" with scenarios {
   })
 }
 
+test "a takings correction with no figure is refused in its turn" with scenarios {
+  unchanged = `{"type": "takings", "performance": "fri", "attendance": 395}`
+  empty = `{"type": "takings", "performance": "sat"}`
+  unknown = `{"type": "takings", "performance": "mon"}`
+  expect_refusal(
+    "corrections",
+    "[{unchanged}, {empty}, {unknown}]",
+    `correction 2: no sales, refunds or attendance is given for performance "sat"`,
+  )
+}
+
 test "a corrected figure that's null is refused" with scenarios {
   figure = each("refunds", "sales", "attendance")
   expect_refusal(
