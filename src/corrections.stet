@@ -77,6 +77,11 @@ pub spec fn names_bill(correction: Correction, name: Text) -> Bool {
   }
 }
 
+// Only a `takings` correction can leave out all of its figures.
+pub spec fn says_something(correction: Correction) -> Bool {
+  correction is not :takings(NewTakings { sales: none, refunds: none, attendance: none, .. })
+}
+
 // No bill is dropped, raised, given another date or moved to another category.
 pub spec fn keeps_bills(before: Books, after: Books) -> Bool {
   every name, bill in before.bills {

@@ -6,7 +6,7 @@ must not panic
 
 import json { Json }
 import ./books { Books }
-import ./corrections { Correction, Draft, Refusal, adds_no_respelling, keeps_bills }
+import ./corrections { Correction, Draft, Refusal, adds_no_respelling, keeps_bills, says_something }
 import ./deal { Deal, Term, first_difference }
 import ./expenses { billed_cents }
 import ./money { Usd, dollars, max_amount }
@@ -131,6 +131,11 @@ pub fn reopen(deal: Deal, signed: Signed, corrections: [Correction]) -> Reopenin
 
   claim if fails :in_correction(index, refusal) {
     is_first_refused(signed.books, corrections, index, refusal)
+  }
+
+  // A figure that was forgotten can't pass for one that's unchanged.
+  claim if succeeds {
+    every correction in corrections { says_something(correction) }
   }
 
   // One invoice can't come in again with other capitals or spaces.
