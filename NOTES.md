@@ -2,8 +2,7 @@
 
 ## Open questions about the spec
 
-- **Should a `takings` correction with no figure in it be refused?** It's accepted, and changes
-  nothing.
+None.
 
 ## Rules that must always hold
 
@@ -46,6 +45,8 @@
 - A bill in a category that the deal doesn't list is refused. To have the venue bear it, list the
   category with a cap of 0.
 - Canceling a performance refunds nothing by itself. Its unrefunded sales still count as takings.
+- A `takings` correction may repeat the old figure. If it has none, and its performance is unknown
+  too, the unknown performance is what's reported.
 - Refunds may exceed a performance's sales between two corrections, but not after the last one.
 - Half a cent of the share is rounded up, to the company.
 - No amount that's entered is negative. Neither an amount nor the total of the sales, the bills or

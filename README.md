@@ -50,7 +50,7 @@ A field that isn't known is refused, and so is `null` for anything but `cap` and
 
 | `type` | Fields | Meaning |
 |-|-|-|
-| `takings` | `performance`, and any of `sales`, `refunds` and `attendance` | Replaces those figures, and keeps any that's left out |
+| `takings` | `performance`, and at least one of `sales`, `refunds` and `attendance` | Replaces those figures, and keeps any that's left out |
 | `canceled` | `performance`, `cause` | Cancels it, or rules on the cause: `venue`, `company` or `force_majeure` |
 | `played` | `performance`, `attendance` | Withdraws a cancellation |
 | `new_bill` | `bill`, `category`, `amount`, `submitted` | Adds a bill, or an increase to an earlier one, under a new name |

@@ -18,7 +18,7 @@ pub type Correction =
 
 pub Correction is Json { tag = :member("type") }
 
-// A figure that's left out stays as it was.
+// A figure that's left out stays as it was, but at least one has to be given.
 pub data NewTakings {
   performance: Text,
   sales: Amount? = none,
@@ -42,6 +42,7 @@ pub data ReducedBill { bill: Text, amount: Amount }
 
 pub type Refusal =
   | unknown_performance(Text)
+  | no_figure(performance: Text)
   | unknown_bill(Text)
   | duplicate_bill(Text)
   | respelled_bill(entered: Text, in_books: Text)
@@ -51,6 +52,7 @@ pub Refusal is Shown {
   fn text(self) -> Text {
     match self {
       :unknown_performance(name) => "there's no performance \"{name}\""
+      :no_figure(name) => "no sales, refunds or attendance is given for performance \"{name}\""
       :unknown_bill(name) => "there's no bill \"{name}\""
       :duplicate_bill(name) => "bill \"{name}\" is already in the books"
       :respelled_bill(entered, in_books) =>
@@ -133,10 +135,9 @@ pub spec fn refusal_for(
 ) -> Refusal? {
   name = subject(correction)
   match correction {
-    :takings(_) | :canceled(_) | :played(_) => if performance is none {
-      :unknown_performance(name)
-    } else {
-      none
+    :takings(_) | :canceled(_) | :played(_) => {
+      if performance is none { return :unknown_performance(name) }
+      if says_something(correction) { none } else { :no_figure(name) }
     }
     :new_bill(_) => {
       if bill is not none { return :duplicate_bill(name) }
@@ -264,6 +265,10 @@ pub fn Draft.apply(edit self, correction: Correction) fails Refusal {
   match correction {
     :takings(change) => {
       edit performance = find_performance(edit @books, change.performance)
+      if change.sales is none and change.refunds is none and change.attendance is none {
+        fail :no_figure(change.performance)
+      }
+
       performance.sales = change.sales else performance.sales
       performance.refunds = change.refunds else performance.refunds
       performance.attendance = change.attendance else performance.attendance

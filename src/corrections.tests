@@ -20,6 +20,17 @@ test "corrected takings replace the figures that are given, and keep the others"
     == Performance { sales: 26_000, refunds: 500, attendance: 0 }
 }
 
+test "corrected takings need a figure, even if it's the old one" {
+  expect corrected([:takings(NewTakings { performance: "sat" })]) fails :no_figure("sat")
+
+  unchanged = each(
+    NewTakings { performance: "sat", sales: 25_500 },
+    NewTakings { performance: "sat", refunds: 500 },
+    NewTakings { performance: "sat", attendance: 500 },
+  )
+  expect corrected([:takings(unchanged)]) == sample_books()
+}
+
 test "correcting a canceled night's takings leaves it canceled" {
   storm = Correction.canceled(Canceled { performance: "sun", cause: :force_majeure })
   recount = Correction.takings(NewTakings { performance: "sun", attendance: 10 })
