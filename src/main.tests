@@ -253,6 +253,14 @@ test "a bad deal is refused" with scenarios {
   expect_refusal("deal", example_deal.replace(good, bad), message)
 }
 
+test "a missing cap is reported with its category" with scenarios {
+  expect_refusal(
+    "deal",
+    example_deal.replace(`{ "cap": 4000.00 }`, `{}`),
+    `deal: "expenses.marketing, line 12": must have a "cap", or "cap": null for none`,
+  )
+}
+
 test "a bill that's listed twice is refused" with scenarios {
   expect_refusal(
     "signed",
