@@ -261,6 +261,27 @@ test "a missing cap is reported with its category" with scenarios {
   )
 }
 
+test "a mistake under a name of the manager's choice is reported with that name" with scenarios {
+  (file, path) = each(
+    ("deal", "expenses.ticketing"),
+    ("signed", "deal.expenses.marketing"),
+    ("signed", "books.performances.sat"),
+    ("signed", "books.bills.radio"),
+  )
+  name = json.quote(path.split('.').last() else never)
+  original = if file == "deal" { Text(example_deal) } else { signed_with(example_deal) }
+  (start, rest) = original.cut_text(name + `: {`)
+  (_, end) = (rest else panic("the example has that name")).cut('}')
+  mistake = each(`{}`, `null`, `3`, `{"other": 1}`, `{"cap": -1, "sales": -1, "amount": -1}`)
+  with_example(() => {
+    write_file(file, "{start}{name}: {mistake}{end else ""}")
+    refused = run_command("deal signed corrections")
+    expect (refused.exit_code, refused.stdout) == (1, "")
+    expect refused.stderr.starts_with("reopen: {file}: \"{path}")
+    expect refused.stderr.contains("line {start.count("\n") + 1}")
+  })
+}
+
 test "a bill that's listed twice is refused" with scenarios {
   expect_refusal(
     "signed",
