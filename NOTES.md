@@ -48,6 +48,8 @@ None.
 - A `takings` correction may repeat the old figure. If it has none, and its performance is unknown
   too, the unknown performance is what's reported.
 - Refunds may exceed a performance's sales between two corrections, but not after the last one.
+- A file that can't be read as a deal or a signed settlement is refused with the name of the
+  category, performance or bill that has the mistake.
 - Half a cent of the share is rounded up, to the company.
 - No amount that's entered is negative. Neither an amount nor the total of the sales, the bills or
   the bonuses may exceed 10,000,000,000,000,000.00, which keeps every sum within 64 bits.

@@ -34,8 +34,17 @@ data Failure { trouble: Trouble, message: Text }
 fn read_json<T: Json + Owned>(file: cli.File) -> T {
   contents = io.read(file.path()) catch e { fail Failure { trouble: :unreadable, message: "{e}" } }
   json.decode_strict<T>(contents) catch e {
-    fail Failure { trouble: :refused, message: "{file.path()}: {e}" }
+    fail Failure { trouble: :refused, message: "{file.path()}: {with_names(e)}" }
   }
+}
+
+// An error prints as it would in a log, with * for the name of a category, a performance or a bill.
+// These are the manager's own files, so put the name back, and keep the ", line 12" that follows.
+fn with_names(take error: json.Error) -> json.Error {
+  logged = error.logged_path()
+  if not logged.has('*') { return error }
+  path = error.path + logged[logged.find_or_end(',')..]
+  error.with_logged_path(system.unquoted_line(path))
 }
 
 // A later reopening starts from this, and would pay for any figure that was lost on the way.

@@ -227,12 +227,12 @@ test "a bad deal is refused" with scenarios {
     (
       `"cap": 6000`,
       `"cpa": 6000`,
-      `deal: "expenses.*": line 11: cpa isn't allowed here. Did you mean cap?`,
+      `deal: "expenses.stagehands.cpa": line 11: cpa isn't allowed here. Did you mean cap?`,
     ),
     (
       `"cap": 6000.00`,
       "",
-      `deal: "expenses.*, line 11": must have a "cap", or "cap": null for none`,
+      `deal: "expenses.stagehands, line 11": must have a "cap", or "cap": null for none`,
     ),
     (`"share": 70`, `"share": 100.01`, `deal: "share": must be 0 to 100`),
     ("30000.00", "30000.001", `deal: "guarantee": must have at most 2 digits after the point`),
@@ -274,7 +274,8 @@ test "a mistake under a name of the manager's choice is reported with that name"
   (_, end) = (rest else panic("the example has that name")).cut('}')
   mistake = each(`{}`, `null`, `3`, `{"other": 1}`, `{"cap": -1, "sales": -1, "amount": -1}`)
   with_example(() => {
-    write_file(file, "{start}{name}: {mistake}{end else ""}")
+    // The reader may give the line of the next token, so that's kept on the same one.
+    write_file(file, "{start}{name}: {mistake}{(end else "").trim_start()}")
     refused = run_command("deal signed corrections")
     expect (refused.exit_code, refused.stdout) == (1, "")
     expect refused.stderr.starts_with("reopen: {file}: \"{path}")
@@ -286,7 +287,7 @@ test "a bill that's listed twice is refused" with scenarios {
   expect_refusal(
     "signed",
     example_signed.replace(`"radio"`, `"crew"`),
-    `signed: "books.bills.*, line 11": appears twice`,
+    `signed: "books.bills.crew, line 11": appears twice`,
   )
 }
 
