@@ -283,6 +283,14 @@ test "a mistake under a name of the manager's choice is reported with that name"
   })
 }
 
+test "a payment that's out of range is refused with the range" with scenarios {
+  expect_refusal(
+    "signed",
+    example_signed.replace("26600.00", each("-1", "-0.01", "20000000000000000.01")),
+    `signed: "paid_to_company": must be 0 to 20000000000000000`,
+  )
+}
+
 test "a bill that's listed twice is refused" with scenarios {
   expect_refusal(
     "signed",
