@@ -149,27 +149,26 @@ test "any signed settlement reads back as it was printed" (signed: Signed) {
   expect json.decode_strict<Signed>(as_json(signed)) == signed
 }
 
-type Blank = null | left_out
+type Spoiled = null | left_out | negative
 
-// Returns a copy of the document for each of its fields, at any depth, with that field blanked.
+// Returns a copy of the document for each of its fields, at any depth, with that field spoiled.
 // Each copy comes with the field's name.
-fn with_each_field(blank: Blank, document: json.Tree) -> List<(Text, json.Tree)> {
+fn with_each_field(how: Spoiled, document: json.Tree) -> List<(Text, json.Tree)> {
   var copies = List<(Text, json.Tree)>()
   match document {
     :list(items) => for item in items {
-      for (field, changed) in with_each_field(blank, item) {
-        copies.push((field, :list([changed])))
-      }
+      for (field, changed) in with_each_field(how, item) { copies.push((field, :list([changed]))) }
     }
     :object(members) => for at, name in members.names {
-      var blanked = copy document
-      match blank {
-        :null => _ = blanked.put(name, :null)
-        :left_out => _ = blanked.remove(name)
+      var spoiled = copy document
+      match how {
+        :null => _ = spoiled.put(name, :null)
+        :left_out => _ = spoiled.remove(name)
+        :negative => _ = spoiled.put(name, json.from_int(-1))
       }
 
-      copies.push((name, blanked))
-      for (field, changed) in with_each_field(blank, members.values[at]) {
+      if how != :negative or members.values[at] is :number(_) { copies.push((name, spoiled)) }
+      for (field, changed) in with_each_field(how, members.values[at]) {
         var parent = copy document
         _ = parent.put(name, changed)
         copies.push((field, parent))
@@ -181,10 +180,10 @@ fn with_each_field(blank: Blank, document: json.Tree) -> List<(Text, json.Tree)>
   copies
 }
 
-// The names of the fields that can be blanked, and the text still be read as a T.
-fn fields_that_may_be<T: Json + Owned>(blank: Blank, text: Str) -> Set<Text> {
+// The names of the fields that can be spoiled, and the text still be read as a T.
+fn fields_that_may_be<T: Json + Owned>(how: Spoiled, text: Str) -> Set<Text> {
   var fields = Set<Text>()
-  for (field, document) in with_each_field(blank, json.parse(text).tree()) {
+  for (field, document) in with_each_field(how, json.parse(text).tree()) {
     _ = json.decode_strict<T>(document.json()) catch _ { continue }
     fields.add(field)
   }
@@ -220,6 +219,30 @@ test "only the optional fields can be left out" {
 
   played = `{"type": "played", "performance": "sun", "attendance": 598}`
   expect fields_that_may_be<Correction>(:left_out, played).is_empty()
+}
+
+// The reasons for refusing each of the value's numbers, when it alone is negative.
+fn reasons_against_negatives<T: Json + Owned>(value: T) -> List<Text> {
+  var reasons = List<Text>()
+  for (_, document) in with_each_field(:negative, json.parse(as_json(value)).tree()) {
+    _ = json.decode_strict<T>(document.json()) catch e {
+      reasons.push("{e.reason}")
+      continue
+    }
+
+    reasons.push("it was accepted")
+  }
+
+  reasons
+}
+
+test "any number that's negative is refused with its range" (
+  signed: Signed,
+  corrections: List<Correction>,
+) {
+  for reason in reasons_against_negatives(signed) + reasons_against_negatives(corrections) {
+    expect reason.starts_with("must be 0 to ") or reason.starts_with("must be at least ")
+  }
 }
 
 test "a bad deal is refused" with scenarios {
