@@ -53,3 +53,4 @@ None.
 - Half a cent of the share is rounded up, to the company.
 - No amount that's entered is negative. Neither an amount nor the total of the sales, the bills or
   the bonuses may exceed 10,000,000,000,000,000.00, which keeps every sum within 64 bits.
+  `paid_to_company` is a fee and its bonuses, so it may be twice that.

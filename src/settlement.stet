@@ -12,8 +12,12 @@ import ./problem { Problem, can_settle, find_problem, has_problem }
 // Which of the two the company is paid. The guarantee wins a tie.
 pub type Basis = guarantee | share
 
-// A fee and its bonuses, each of which is an Amount.
-pub type Payout = Usd where 0 <= it <= max_amount * 2
+// A fee and its bonuses, each of which is an Amount. The bound is written out, because the JSON
+// reader's refusal gives the range only if it's a plain number.
+pub const max_payout: Usd = 20_000_000_000_000_000
+pub type Payout = Usd where 0 <= it <= max_payout
+
+expect max_payout == max_amount * 2
 
 pub data Settlement {
   takings: Amount,  // sales less refunds
