@@ -108,9 +108,16 @@ books that the library accepts.
    If the same corrections are entered again on the newly signed settlement, they're refused or
    move no money.
 6. Every correction is applied in its turn, sets each figure that it gives, and changes nothing
-   else. It's refused exactly when it names a performance or a bill that isn't there, adds a bill
-   under a name that's taken, or raises a bill, and the first such correction is the one reported.
-   No bill is dropped, raised, or given another date or category.
+   else. It's refused exactly when it names a performance or a bill that isn't there, gives no
+   figure, adds a bill under a spelling of a name that's taken, or raises a bill, and the first such
+   correction is the one reported. No bill is dropped, raised, or given another date or category.
+7. If the signed settlement holds a deal, any other deal is refused, whatever the books say. If it
+   holds none, the reopening goes ahead only if the given deal pays exactly what was paid.
+8. What a reopening gives to be signed holds the deal that was given, opens with it, and with no
+   corrections moves no money. A settlement that was paid in full and holds no deal, as older signed
+   files are, opens and moves no money too. Reading the printed file back is only tested.
+9. No bill that the corrections add is a spelling of any other in the books. Which names count as
+   spellings of each other is only tested.
 
 These are proved too:
 
@@ -120,14 +127,18 @@ These are proved too:
 - `settle` refuses only books that list the wrong number of performances, refund more than a
   performance sold, have a bill in an unknown category or have totals too large to work with, and
   the problem that it reports is really there. `reopen` refuses only such books, signed or
-  corrected, and the corrections above. Both always end, and never overflow or panic.
+  corrected, and the deals and corrections above. Both always end, and never overflow or panic.
 - The JSON text that the command makes from a `Reopening` or a `Signed` stands for that value.
 
 ### Where the proofs stop
 
-The proofs take the deal, the signed settlement and the corrections as they're given. Nothing
-notices one invoice that's entered under two names, an out-of-date signed file or the wrong deal,
-and each of those can make a wrong payment.
+The proofs take the deal, the signed settlement and the corrections as they're given. Each of these
+goes unnoticed, and can make a wrong payment:
+
+- A wrong deal that pays the same amount on the signed books, if the signed file has no `"deal"`.
+- One invoice under two names that differ in more than the capitals A to Z and spaces at either end.
+- An out-of-date signed file. Run on the old file after its supplement was paid, the command asks
+  for that payment again.
 
 ### Only tested
 
@@ -135,6 +146,7 @@ and each of those can make a wrong payment.
   runs, and its layout with the example.
 - Reading the three files, including which fields can be null or left out, that a printed signed
   file reads back, and the JSON's field names.
+- Which field is named when two deals differ.
 - The command itself: which output it prints, its messages and its exit codes.
 
 ### Checked at run time
