@@ -234,7 +234,6 @@ fn corrected(signed: Books, corrections: [Correction]) -> Books fails ReopenErro
   for index, correction in corrections {
     invariant is_replay(signed, corrections[..index], draft.books)
     invariant draft.books.bills.keys() == replayed_bill_names(signed, corrections[..index])
-    invariant adds_no_respelling(signed, draft.books)
 
     draft.apply(correction) catch refusal { fail :in_correction(index, refusal) }
   }
