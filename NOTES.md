@@ -19,6 +19,12 @@ None.
    corrections moves no money.
 9. No correction adds a bill whose name differs from an earlier one's only in the capitals A to Z,
    or in spaces at either end.
+10. Down each column of amounts in Corrections, the rows add up to `Revised`, to the cent. The
+    running total at a numbered row with figures is what a reopening with only the corrections so
+    far would give.
+11. Each bill's parts add up to its amount, and a category's bills add up to its row of expenses.
+12. Itemizing never changes a payment or a refusal.
+13. Itemized figures and text are only ever those of the reopening's own deal and corrections.
 
 ## Other rules that a user would notice
 
@@ -54,3 +60,13 @@ None.
 - No amount that's entered is negative. Neither an amount nor the total of the sales, the bills or
   the bonuses may exceed 10,000,000,000,000,000.00, which keeps every sum within 64 bits.
   `paid_to_company` is a fee and its bonuses, so it may be twice that.
+- In the itemized tables, a canceled performance shows attendance 0, but a correction's label gives
+  the attendance that the books record for it.
+- A label gives each figure that its correction gives, changed or not, in the order cancellation,
+  sales, refunds, attendance. So `played`, for a night that wasn't canceled, reads
+  `cancellation none to none`.
+- The lines under a correction's row compare it with the last row that has figures, so a total that
+  moved and came back in between has no line. They're indented five spaces whatever the row's
+  number, and widen the first column as a label does.
+- `Underpaid at signing` and `Overpaid at signing` show the signed basis, and aren't among the
+  JSON's `"steps"`. A list in `"itemized"` that has no entries is written as `[]`.
