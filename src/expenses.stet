@@ -142,3 +142,30 @@ fn tally_by_category(deal: Deal, bills: [Bill]) -> List<Tally> {
 
   tallies
 }
+
+pub data BillSplit { name: Text, bill: Bill, split: Split }
+
+// Lists the bills by date, and on one date in the books' order. Those that are on time use up their
+// category's cap in that order.
+internal fn split_bills(deal: Deal, bills: Map<Text, Bill>) -> List<BillSplit> {
+  proved require bills.values().all(bill => deal.expenses.has(bill.category))
+
+  by_date = bills.entry_list().sorted_by(entry => entry.value.submitted)
+
+  // What's left under each of the deal's caps.
+  var rooms = deal.expenses.values().map(category => category.cap), lines = List<BillSplit>()
+  for entry in by_date {
+    bill = entry.value
+    var split = Split { allowed: 0, over_cap: 0, late: bill.amount }
+    if bill.submitted <= deal.expense_deadline {
+      edit room = rooms[deal.expenses.position(bill.category) else never]
+      allowed = min(bill.amount, room else bill.amount)
+      if room is some(left) { room = left - allowed }
+      split = Split { allowed, over_cap: bill.amount - allowed, late: 0 }
+    }
+
+    lines.push(BillSplit { name: entry.key, bill, split })
+  }
+
+  lines
+}
