@@ -30,10 +30,17 @@ pub fn surviving_guarantee(
   claim if performances.all(performance => performance.canceled is none) { result == guarantee }
 
   kept = performances.sum(performance => kept_percent(terms, performance).units)
-  Usd(guarantee).mul_div(kept, whole * performances.size, :up) else never
+  guarantee_for_parts(guarantee, kept, performances.size)
 }
 
-fn kept_percent(terms: CancellationTerms, performance: Performance) -> Percent {
+// `kept` is the total of the performances' `kept_percent`, in hundredths of a percent.
+pub fn guarantee_for_parts(guarantee: Amount, kept: Int, performances: Int) -> Amount {
+  require performances >= 1, 0 <= kept <= whole * performances
+
+  Usd(guarantee).mul_div(kept, whole * performances, :up) else never
+}
+
+pub fn kept_percent(terms: CancellationTerms, performance: Performance) -> Percent {
   cause = performance.canceled else return 100
   match cause {
     :venue => terms.venue

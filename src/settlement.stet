@@ -4,7 +4,7 @@ pub module
 
 import ./books { Books, Performance }
 import ./deal { Attendance, Bonus, Deal }
-import ./expenses { Expenses, allowed_cents, billed_cents, is_breakdown_of, split_expenses }
+import ./expenses { Expenses, Split, allowed_cents, billed_cents, is_breakdown_of, split_expenses }
 import ./guarantee { kept_parts, surviving_guarantee }
 import ./money { Amount, Usd, max_amount, percent_of }
 import ./problem { Problem, can_settle, find_problem, has_problem }
@@ -29,6 +29,23 @@ pub data Settlement {
   bonuses: Amount,
   company: Payout,  // the company's whole payout
   venue: Usd,       // what's left after the company and every bill are paid, which may be a loss
+}
+
+// A settlement's money, without its attendance or a line for each category.
+pub data Totals {
+  takings: Amount,
+  expenses: Split,
+  guarantee: Amount,
+  share: Amount,
+  basis: Basis,
+  bonuses: Amount,
+  company: Payout,
+  venue: Usd,
+}
+
+pub fn Settlement.totals(self) -> Totals {
+  Settlement { takings, guarantee, share, basis, bonuses, company, venue, .. } = self
+  Totals { takings, expenses: @expenses.total, guarantee, share, basis, bonuses, company, venue }
 }
 
 // The spec functions state the deal in exact cents.
@@ -87,18 +104,31 @@ pub fn settle(deal: Deal, books: Books) -> Settlement fails Problem {
   performances = books.performances.values()
   takings = performances.sum(performance => performance.sales - performance.refunds)
   expenses = split_expenses(deal, books.bills.values())
-
-  // The company shares in a surplus, but never in a loss.
-  share = percent_of(max(takings - expenses.total.allowed, 0), deal.share)
   guarantee = surviving_guarantee(deal.guarantee, deal.cancellation, performances)
-  basis: Basis = if share > guarantee { :share } else { :guarantee }
-
   attendance = total_attendance(performances)
   bonuses = earned_bonuses(deal.bonuses, attendance)
 
-  company = max(guarantee, share) + bonuses
-  venue = takings - expenses.total.billed() - company
+  Totals { share, basis, company, venue, .. } =
+    divide(deal, takings, expenses.total, guarantee, bonuses)
   Settlement { takings, expenses, attendance, guarantee, share, basis, bonuses, company, venue }
+}
+
+// Divides the takings between the parties, given the guarantee that survives and the bonuses
+// earned.
+internal fn divide(
+  deal: Deal,
+  takings: Amount,
+  expenses: Split,
+  guarantee: Amount,
+  bonuses: Amount,
+) -> Totals {
+  // The company shares in a surplus, but never in a loss.
+  share = percent_of(max(takings - expenses.allowed, 0), deal.share)
+  basis: Basis = if share > guarantee { :share } else { :guarantee }
+
+  company = max(guarantee, share) + bonuses
+  venue = takings - expenses.billed() - company
+  Totals { takings, expenses, guarantee, share, basis, bonuses, company, venue }
 }
 
 // A canceled performance has no audience, whatever was recorded for it.
