@@ -40,6 +40,17 @@ pub data NewBill { bill: Text, category: Text, amount: Amount, submitted: time.D
 // `amount` is what's still owed, and 0 withdraws the bill.
 pub data ReducedBill { bill: Text, amount: Amount }
 
+// The name of the performance or the bill that it corrects.
+pub fn Correction.target(self) -> Str {
+  match self {
+    :takings(change) => change.performance
+    :canceled(change) => change.performance
+    :played(change) => change.performance
+    :new_bill(change) => change.bill
+    :reduced_bill(change) => change.bill
+  }
+}
+
 pub type Refusal =
   | unknown_performance(Text)
   | no_figure(performance: Text)
