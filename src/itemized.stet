@@ -7,6 +7,7 @@ import ./deal { Deal }
 import ./expenses { BillSplit, split_bills }
 import ./money { Usd }
 import ./reopening { ReopenError, Reopening, Signed, reopen }
+import ./revisions { Revision, revisions_of }
 import ./running { totals_after_each }
 import ./settlement { Basis, Totals }
 
@@ -14,7 +15,8 @@ import ./settlement { Basis, Totals }
 // reopened.
 pub type Itemized {
   pub readonly reopening: Reopening,
-  pub readonly bills: List<BillSplit>,  // by date, and then in the books' order
+  pub readonly bills: List<BillSplit>,     // by date, and then in the books' order
+  pub readonly revisions: List<Revision>,  // one for each correction
   pub readonly effects: List<Effect>,
 }
 
@@ -38,9 +40,10 @@ pub fn itemize(deal: Deal, signed: Signed, corrections: [Correction]) -> Itemize
     fails ReopenError {
   reopening = reopen(deal, signed, corrections)
   bills = split_bills(deal, reopening.to_sign.books.bills)
+  revisions = revisions_of(signed.books, corrections)
   outcomes = totals_after_each(deal, signed.books, corrections)
   effects = effects_of(reopening.before.totals(), outcomes)
-  Itemized { reopening, bills, effects }
+  Itemized { reopening, bills, revisions, effects }
 }
 
 fn effects_of(signed: Totals, outcomes: [Totals?]) -> List<Effect> {
