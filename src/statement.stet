@@ -3,14 +3,29 @@
 pub module
 
 import unicode
-import ./deal { Deal }
-import ./expenses { CategorySplit }
+import ./books { Books }
+import ./deal { Cause, Deal }
+import ./expenses { BillSplit, CategorySplit }
+import ./itemized { Effect, Itemized }
 import ./money { Usd, dollars }
 import ./reopening { Payment, Reopening }
+import ./revisions { Figure }
+import ./settlement { Basis, Totals }
 
 type Row = List<Text>
 
-pub fn statement(reopened: Reopening) -> Text {
+pub fn statement(reopened: Reopening) -> Text { statement_with(reopened, []) }
+
+// The statement, with tables of the performances, the bills and what each correction did.
+pub fn itemized_statement(itemized: Itemized) -> Text {
+  var tables: List<Text> = [columns(performance_rows(itemized.reopening.to_sign.books))]
+  if not itemized.bills.is_empty() { tables.push(columns(bill_rows(itemized.bills))) }
+  tables.push(columns(correction_rows(itemized)))
+  statement_with(itemized.reopening, tables)
+}
+
+// The tables go before the last sentence.
+fn statement_with(reopened: Reopening, take tables: List<Text>) -> Text {
   deal = reopened.deal()
   heading: List<Row> = [["", "Signed", "Revised", "Change"]]
   comparison =
@@ -18,6 +33,7 @@ pub fn statement(reopened: Reopening) -> Text {
 
   var sections: List<Text> = [line("Supplemental settlement: {deal.show}"), columns(comparison)]
   if not deal.expenses.is_empty() { sections.push(columns(expense_rows(deal, reopened))) }
+  sections.append(tables)
   sections.push(line(payment_sentence(deal, reopened.payment)))
   sections.join("\n")
 }
@@ -52,17 +68,15 @@ fn company_rows(deal: Deal, reopened: Reopening) -> List<Row> {
   ]
 
   if underpaid_at_signing != 0 {
-    label = if underpaid_at_signing > 0 {
-      "  Underpaid at signing"
-    } else {
-      "  Overpaid at signing"
-    }
-
-    rows.push(amounts(label, -underpaid_at_signing, 0))
+    rows.push(amounts(signing_label(underpaid_at_signing), -underpaid_at_signing, 0))
   }
 
   rows.push(amounts("  Company's payout", company.signed, company.revised))
   rows
+}
+
+fn signing_label(underpaid: Usd) -> Str {
+  if underpaid > 0 { "  Underpaid at signing" } else { "  Overpaid at signing" }
 }
 
 fn venue_rows(deal: Deal, reopened: Reopening) -> List<Row> {
@@ -91,6 +105,112 @@ fn expense_rows(deal: Deal, reopened: Reopening) -> List<Row> {
   rows
 }
 
+fn performance_rows(books: Books) -> List<Row> {
+  var rows: List<Row> = [
+    ["Revised performances", "Sales", "Refunds", "Takings", "Attendance", "Cancellation"],
+  ]
+  for name, night in books.performances {
+    attendance = if night.canceled is none { night.attendance } else { 0 }
+    rows.push([
+      "  {name}",
+      dollars(night.sales),
+      dollars(night.refunds),
+      dollars(night.sales - night.refunds),
+      attendance.with_commas(),
+      cause_text(night.canceled),
+    ])
+  }
+
+  rows
+}
+
+fn cause_text(canceled: Cause?) -> Text { canceled?.name else "none" }
+
+fn bill_rows(bills: [BillSplit]) -> List<Row> {
+  var rows: List<Row> = [
+    ["Revised bills", "Category", "Submitted", "Billed", "Allowed", "Above cap", "Late"],
+  ]
+  for BillSplit { name, bill, split } in bills {
+    figures: List<Usd> = [bill.amount, split.allowed, split.over_cap, split.late]
+    rows.push(["  {name}", bill.category, "{bill.submitted}"] + figures.map(dollars))
+  }
+
+  rows
+}
+
+fn correction_rows(itemized: Itemized) -> List<Row> {
+  Reopening { before, after, company, venue, underpaid_at_signing, .. } = itemized.reopening
+  var rows: List<Row> = [
+    ["Corrections", "Takings", "Bills", "Company", "Venue", "Basis"],
+    with_figures(
+      "  As signed",
+      [before.takings, before.expenses.total.billed(), company.signed, venue.signed],
+      before.basis,
+    ),
+  ]
+
+  if underpaid_at_signing != 0 {
+    moved: List<Usd> = [0, 0, underpaid_at_signing, -underpaid_at_signing]
+    rows.push(with_figures(signing_label(underpaid_at_signing), moved, before.basis))
+  }
+
+  for Effect { step, was, now } in itemized.effects {
+    for number in step.first..step.last { rows.push([correction_label(itemized, number)]) }
+    changes = [step.takings, step.bills, step.company, step.venue]
+    rows.push(with_figures(correction_label(itemized, step.last), changes, step.basis))
+    if step.first < step.last { rows.push(["     counted from correction {step.first}"]) }
+    rows.append(changed_total_rows(was, now))
+  }
+
+  revised: List<Usd> = [
+    after.takings,
+    after.expenses.total.billed(),
+    company.revised,
+    venue.revised,
+  ]
+  rows.push(with_figures("  Revised", revised, after.basis))
+  rows
+}
+
+fn with_figures(label: Str, figures: [Usd], basis: Basis) -> Row {
+  [Text(label)] + figures.map(dollars) + [basis.name]
+}
+
+// `number` counts from 1.
+fn correction_label(itemized: Itemized, number: Int) -> Text {
+  revision = itemized.revisions[number - 1]
+  "  {number}. {revision.name}: {revision.figures.map(figure_text).join(", ")}"
+}
+
+fn figure_text(figure: Figure) -> Text {
+  match figure {
+    :cancellation(was, now) => "cancellation {cause_text(was)} to {cause_text(now)}"
+    :sales(was, now) => from_to("sales", was, now)
+    :refunds(was, now) => from_to("refunds", was, now)
+    :attendance(was, now) => "attendance {was.with_commas()} to {now.with_commas()}"
+    :new_bill(amount) => "new bill {dollars(amount)}"
+    :bill(was, now) => from_to("bill", was, now)
+  }
+}
+
+fn changed_total_rows(was: Totals, now: Totals) -> List<Row> {
+  totals = [
+    ("guarantee", was.guarantee, now.guarantee),
+    ("bonuses", was.bonuses, now.bonuses),
+    ("above cap", was.expenses.over_cap, now.expenses.over_cap),
+    ("late", was.expenses.late, now.expenses.late),
+  ]
+
+  var rows = List<Row>()
+  for (label, before, after) in totals {
+    if before != after { rows.push(["     {from_to(label, before, after)}"]) }
+  }
+
+  rows
+}
+
+fn from_to(label: Str, was: Usd, now: Usd) -> Text { "{label} {dollars(was)} to {dollars(now)}" }
+
 fn payment_sentence(deal: Deal, payment: Payment) -> Text {
   match payment {
     :nothing => "No payment is due between {deal.venue} and {deal.company}."
@@ -106,7 +226,7 @@ fn amounts(label: Str, before: Usd, after: Usd) -> Row {
 fn deduction(label: Str, before: Usd, after: Usd) -> Row { amounts(label, -before, -after) }
 
 fn columns(rows: [Row]) -> Text {
-  unicode.format_table(rows, [:left, :right, :right, :right, :right, :right])
+  unicode.format_table(rows, [:left, :right, :right, :right, :right, :right, :right])
 }
 
 // This is a table of one cell, so that a name reads here as it does in the columns, and a line

@@ -1,6 +1,7 @@
 import ./books { Books, Performance }
-import ./corrections { NewBill, NewTakings, Played }
-import ./deal { Bonus }
+import ./corrections { Correction, NewBill, NewTakings, Played }
+import ./deal { Bonus, Category }
+import ./itemized { itemize }
 import ./money { max_amount }
 import ./reopening { Signed, reopen }
 import ./samples { march, sample_books, sample_deal }
@@ -71,7 +72,8 @@ test "the widest swing that the limits allow is printed exactly" {
   deal.performances = 1
   night = Performance { sales: max_amount, attendance: 0, canceled: :company }
   books = Books { performances: Map.of_pairs([("fri", night)]), bills: Map() }
-  reopened = reopen(deal, Signed { paid_to_company: 0, books, deal }, [
+  signed = Signed { paid_to_company: 0, books, deal }
+  corrections: List<Correction> = [
     :played(Played { performance: "fri", attendance: Int.max_value() }),
     :takings(NewTakings { performance: "fri", refunds: max_amount }),
     :new_bill(NewBill {
@@ -80,8 +82,52 @@ test "the widest swing that the limits allow is printed exactly" {
       amount: max_amount,
       submitted: march(1),
     }),
-  ])
+  ]
 
+  reopened = reopen(deal, signed, corrections)
   expect reopened.payment == :venue_pays(max_amount * 2)
   expect statement(reopened).contains("-40,000,000,000,000,000.00")
+
+  items = itemize(deal, signed, corrections)
+  expect items.effects.sum(effect => effect.step.venue) == max_amount * -4
+  expect itemized_statement(items).contains("attendance 0 to 9,223,372,036,854,775,807")
+}
+
+// An itemized statement in which a performance, a category and a new bill all have this name.
+fn itemized_with_name(name: Str) -> Text {
+  deal = Deal {
+    ..sample_deal(),
+    performances: 1,
+    expenses: Map.of_pairs([(name, Category { cap: 1 })]),
+  }
+
+  night = Performance { sales: 10, attendance: 1 }
+  books = Books { performances: Map.of_pairs([(name, night)]), bills: Map() }
+  itemized_statement(itemize(deal, Signed { paid_to_company: 30_000, books }, [
+    :takings(NewTakings { performance: name, refunds: 11 }),
+    :new_bill(NewBill { bill: name, category: name, amount: 5, submitted: march(1) }),
+    :takings(NewTakings { performance: name, refunds: 0 }),
+  ]))
+}
+
+test "the itemized tables show names as the expenses table does" {
+  expect itemized_with_name("a\nb") == itemized_with_name("a\u{FFFD}b")
+  expect itemized_with_name("a\u{200E}b") == itemized_with_name("ab")
+  expect itemized_with_name("劇場").replace("劇場", "QQQQ") == itemized_with_name("QQQQ")
+}
+
+test "a line under a row is never under the figures, even if it's wider than every label" {
+  signed = Signed { paid_to_company: 36_000, books: sample_books() }
+  filling = NewBill { bill: "a", category: "marketing", amount: 500, submitted: march(22) }
+  more = NewBill { ..filling, bill: "b", amount: 1 }
+  printed =
+    itemized_statement(itemize(sample_deal(), signed, [:new_bill(filling), :new_bill(more)]))
+  expect printed.contains("""
+    Corrections                    Takings      Bills    Company      Venue  Basis
+      As signed                  60,000.00  10,000.00  36,000.00  14,000.00  share
+      1. a: new bill 500.00           0.00     500.00    -350.00    -150.00  share
+      2. b: new bill 1.00             0.00       1.00       0.00      -1.00  share
+         above cap 0.00 to 1.00
+      Revised                    60,000.00  10,501.00  35,650.00  13,849.00  share
+    """)
 }
