@@ -2,10 +2,11 @@
 
 pub module
 
+import json { Json }
 import ./corrections { Correction }
 import ./deal { Deal }
 import ./expenses { BillSplit, split_bills }
-import ./money { Usd }
+import ./money { Amount, Usd }
 import ./reopening { ReopenError, Reopening, Signed, reopen }
 import ./revisions { Revision, revisions_of }
 import ./running { totals_after_each }
@@ -34,6 +35,23 @@ pub data Step {
 
 // A step, and the run's totals on either side of it.
 pub data Effect { step: Step, was: Totals, now: Totals }
+
+// The items as they're written in JSON, in the tables' order.
+pub data Items { bills: List<BillParts>, steps: List<Step> }
+pub data BillParts { bill: Text, allowed: Amount, over_cap: Amount, late: Amount }
+
+pub Items is Json
+
+pub fn Itemized.items(self) -> Items {
+  bills = @bills.map(line => BillParts {
+    bill: line.name,
+    allowed: line.split.allowed,
+    over_cap: line.split.over_cap,
+    late: line.split.late,
+  })
+
+  Items { bills, steps: @effects.map(effect => effect.step) }
+}
 
 // Reopens the settlement just as `reopen` does, and itemizes it.
 pub fn itemize(deal: Deal, signed: Signed, corrections: [Correction]) -> Itemized

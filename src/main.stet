@@ -1,12 +1,14 @@
 // The command. It reads three JSON files, calls the library and prints what that returns.
 import cli
+import format
 import io
 import json { Json }
 import system
 import ./corrections { Correction }
 import ./deal { Deal }
-import ./reopening { Signed, reopen }
-import ./statement { statement }
+import ./itemized { Items, itemize }
+import ./reopening { Reopening, Signed, reopen }
+import ./statement { itemized_statement, statement }
 
 // Revises a signed show settlement, and prints a supplemental one for each party.
 data Options {
@@ -14,12 +16,17 @@ data Options {
   signed: cli.File,
   corrections: cli.File,
   print: Output = :statement,  // signed is the SIGNED file for a later reopening
+  itemize: Bool = false,       // also list the performances, the bills and what each correction did
 }
 
 type Output = statement | json | signed
 
 Options is cli.Cli {
-  deal as "DEAL", signed as "SIGNED", corrections as "CORRECTIONS", print as "--print"
+  deal as "DEAL",
+  signed as "SIGNED",
+  corrections as "CORRECTIONS",
+  print as "--print",
+  itemize as "--itemize"
 }
 
 table Trouble | exit_code: u8 {
@@ -54,18 +61,33 @@ fn as_json<T: Json + Owned>(value: T) -> Text {
   json.pretty(json.encode(value)) + "\n"
 }
 
+// A reopening's own fields, and one more.
+data ItemizedJson { reopening: format.Flat<Reopening>, itemized: Items }
+
+ItemizedJson is Json
+
+fn output_for(options: Options, deal: Deal, signed: Signed, corrections: [Correction]) -> Text {
+  match (options.print, options.itemize) {
+    (:statement, false) => statement(reopen(deal, signed, corrections))
+    (:statement, true) => itemized_statement(itemize(deal, signed, corrections))
+    (:json, false) => as_json(reopen(deal, signed, corrections))
+    (:json, true) => {
+      itemized = itemize(deal, signed, corrections)
+      as_json(ItemizedJson {
+        reopening: format.Flat(itemized.reopening),
+        itemized: itemized.items(),
+      })
+    }
+    (:signed, _) => as_json(reopen(deal, signed, corrections).to_sign)
+  }
+}
+
 fn run(options: Options) {
   deal = read_json<Deal>(options.deal)
   signed = read_json<Signed>(options.signed)
   corrections = read_json<List<Correction>>(options.corrections)
-  reopened = reopen(deal, signed, corrections) catch e {
+  output = output_for(options, deal, signed, corrections) catch e {
     fail Failure { trouble: :refused, message: "{e}" }
-  }
-
-  output = match options.print {
-    :statement => statement(reopened)
-    :json => as_json(reopened)
-    :signed => as_json(reopened.to_sign)
   }
 
   io.with_stdout(add => add(output)) catch e {
