@@ -1,0 +1,227 @@
+// Whole itemized statements, as the owner worded them. The example's own is in main.tests.
+import json
+import ./corrections { Correction }
+import ./deal { Deal }
+import ./itemized { itemize }
+import ./reopening { Signed, reopen }
+import ./settlement { Payout }
+import ./statement { itemized_statement, statement }
+
+const example_deal: Str = embed "../example/deal.json"
+const example_signed: Str = embed "../example/signed.json"
+
+// The itemized statement is the plain one, with `ending` in place of its last sentence.
+fn expect_ending(deal: Deal, signed: Signed, corrections_json: Str, ending: Str) {
+  corrections = json.decode_strict<List<Correction>>(corrections_json)
+  plain = statement(reopen(deal, signed, corrections))
+  (start, _) = plain.trim_end().cut_last('\n')
+  expect itemized_statement(itemize(deal, signed, corrections)) == "{start}\n{ending}\n"
+}
+
+// The right payout is 26,600.
+fn expect_example_ending(paid_to_company: Payout, corrections_json: Str, ending: Str) {
+  deal = json.decode_strict<Deal>(example_deal)
+  signed = Signed { ..json.decode_strict<Signed>(example_signed), paid_to_company, deal }
+  expect_ending(deal, signed, corrections_json, ending)
+}
+
+test "an underpayment at signing has a row, with no corrections" {
+  corrections = "[]"
+  ending = """
+    Revised performances      Sales    Refunds    Takings  Attendance   Cancellation
+      fri                 20,000.00       0.00  20,000.00         395           none
+      sat                 25,500.00     500.00  25,000.00         500           none
+      sun                 15,000.00  12,000.00   3,000.00           0  force_majeure
+
+    Revised bills    Category   Submitted    Billed   Allowed  Above cap  Late
+      radio         marketing  2026-03-02  3,500.00  3,500.00       0.00  0.00
+      crew         stagehands  2026-03-08  5,000.00  5,000.00       0.00  0.00
+      fees          ticketing  2026-03-08  1,500.00  1,500.00       0.00  0.00
+
+    Corrections               Takings      Bills    Company      Venue  Basis
+      As signed             48,000.00  10,000.00  26,000.00  12,000.00  share
+      Underpaid at signing       0.00       0.00     600.00    -600.00  share
+      Revised               48,000.00  10,000.00  26,600.00  11,400.00  share
+
+    Harbor Arts Center pays Lantern Players 600.00.
+    """
+  expect_example_ending(26_000, corrections, ending)
+}
+
+test "bills use up their caps by date, whenever they were entered" {
+  corrections = `
+    [
+      {"type": "new_bill", "bill": "banner", "category": "marketing", "amount": 300, "submitted": "2026-03-02"},
+      {"type": "new_bill", "bill": "ads", "category": "marketing", "amount": 900, "submitted": "2026-03-01"},
+      {"type": "new_bill", "bill": "flyers", "category": "marketing", "amount": 100, "submitted": "2026-03-22"},
+      {"type": "new_bill", "bill": "load-out", "category": "stagehands", "amount": 700, "submitted": "2026-03-23"},
+      {"type": "reduced_bill", "bill": "radio", "amount": 2900},
+      {"type": "reduced_bill", "bill": "fees", "amount": 0},
+      {"type": "reduced_bill", "bill": "load-out", "amount": 650}
+    ]
+    `
+  ending = """
+    Revised performances      Sales    Refunds    Takings  Attendance   Cancellation
+      fri                 20,000.00       0.00  20,000.00         395           none
+      sat                 25,500.00     500.00  25,000.00         500           none
+      sun                 15,000.00  12,000.00   3,000.00           0  force_majeure
+
+    Revised bills    Category   Submitted    Billed   Allowed  Above cap    Late
+      ads           marketing  2026-03-01    900.00    900.00       0.00    0.00
+      radio         marketing  2026-03-02  2,900.00  2,900.00       0.00    0.00
+      banner        marketing  2026-03-02    300.00    200.00     100.00    0.00
+      crew         stagehands  2026-03-08  5,000.00  5,000.00       0.00    0.00
+      fees          ticketing  2026-03-08      0.00      0.00       0.00    0.00
+      flyers        marketing  2026-03-22    100.00      0.00     100.00    0.00
+      load-out     stagehands  2026-03-23    650.00      0.00       0.00  650.00
+
+    Corrections                              Takings      Bills    Company      Venue  Basis
+      As signed                            48,000.00  10,000.00  26,600.00  11,400.00  share
+      1. banner: new bill 300.00                0.00     300.00    -210.00     -90.00  share
+      2. ads: new bill 900.00                   0.00     900.00    -140.00    -760.00  share
+         above cap 0.00 to 700.00
+      3. flyers: new bill 100.00                0.00     100.00       0.00    -100.00  share
+         above cap 700.00 to 800.00
+      4. load-out: new bill 700.00              0.00     700.00       0.00    -700.00  share
+         late 0.00 to 700.00
+      5. radio: bill 3,500.00 to 2,900.00       0.00    -600.00       0.00     600.00  share
+         above cap 800.00 to 200.00
+      6. fees: bill 1,500.00 to 0.00            0.00  -1,500.00   1,050.00     450.00  share
+      7. load-out: bill 700.00 to 650.00        0.00     -50.00       0.00      50.00  share
+         late 700.00 to 650.00
+      Revised                              48,000.00   9,850.00  27,300.00  10,850.00  share
+
+    Harbor Arts Center pays Lantern Players 700.00.
+    """
+  expect_example_ending(26_600, corrections, ending)
+}
+
+test "labels give each figure, from what was in the books just before" {
+  corrections = `
+    [
+      {"type": "takings", "performance": "sun", "attendance": 1000, "refunds": 0, "sales": 15500},
+      {"type": "played", "performance": "sun", "attendance": 1005},
+      {"type": "canceled", "performance": "sat", "cause": "company"},
+      {"type": "takings", "performance": "fri", "sales": 20000}
+    ]
+    `
+  ending = """
+    Revised performances      Sales  Refunds    Takings  Attendance  Cancellation
+      fri                 20,000.00     0.00  20,000.00         395          none
+      sat                 25,500.00   500.00  25,000.00           0       company
+      sun                 15,500.00     0.00  15,500.00       1,005          none
+
+    Revised bills    Category   Submitted    Billed   Allowed  Above cap  Late
+      radio         marketing  2026-03-02  3,500.00  3,500.00       0.00  0.00
+      crew         stagehands  2026-03-08  5,000.00  5,000.00       0.00  0.00
+      fees          ticketing  2026-03-08  1,500.00  1,500.00       0.00  0.00
+
+    Corrections                                                                                 Takings      Bills    Company      Venue  Basis
+      As signed                                                                               48,000.00  10,000.00  27,000.00  11,000.00  share
+      Overpaid at signing                                                                          0.00       0.00    -400.00     400.00  share
+      1. sun: sales 15,000.00 to 15,500.00, refunds 12,000.00 to 0.00, attendance 0 to 1,000  12,500.00       0.00   8,750.00   3,750.00  share
+      2. sun: cancellation force_majeure to none, attendance 1,000 to 1,005                        0.00       0.00   1,500.00  -1,500.00  share
+         guarantee 25,000.00 to 30,000.00
+         bonuses 0.00 to 1,500.00
+      3. sat: cancellation none to company                                                         0.00       0.00    -500.00     500.00  share
+         guarantee 30,000.00 to 20,000.00
+         bonuses 1,500.00 to 1,000.00
+      4. fri: sales 20,000.00 to 20,000.00                                                         0.00       0.00       0.00       0.00  share
+      Revised                                                                                 60,500.00  10,000.00  36,350.00  14,150.00  share
+
+    Harbor Arts Center pays Lantern Players 9,350.00.
+    """
+  expect_example_ending(27_000, corrections, ending)
+}
+
+test "corrections that leave refunds above sales are counted with the next that doesn't" {
+  corrections = `
+    [
+      {"type": "takings", "performance": "fri", "attendance": 400},
+      {"type": "takings", "performance": "sun", "refunds": 16000},
+      {"type": "new_bill", "bill": "posters", "category": "marketing", "amount": 240.5, "submitted": "2026-04-02"},
+      {"type": "takings", "performance": "sun", "sales": 17000},
+      {"type": "reduced_bill", "bill": "crew", "amount": 4000}
+    ]
+    `
+  ending = """
+    Revised performances      Sales    Refunds    Takings  Attendance   Cancellation
+      fri                 20,000.00       0.00  20,000.00         400           none
+      sat                 25,500.00     500.00  25,000.00         500           none
+      sun                 17,000.00  16,000.00   1,000.00           0  force_majeure
+
+    Revised bills    Category   Submitted    Billed   Allowed  Above cap    Late
+      radio         marketing  2026-03-02  3,500.00  3,500.00       0.00    0.00
+      crew         stagehands  2026-03-08  4,000.00  4,000.00       0.00    0.00
+      fees          ticketing  2026-03-08  1,500.00  1,500.00       0.00    0.00
+      posters       marketing  2026-04-02    240.50      0.00       0.00  240.50
+
+    Corrections                                 Takings      Bills    Company      Venue  Basis
+      As signed                               48,000.00  10,000.00  26,600.00  11,400.00  share
+      1. fri: attendance 395 to 400                0.00       0.00   1,000.00  -1,000.00  share
+         bonuses 0.00 to 1,000.00
+      2. sun: refunds 12,000.00 to 16,000.00
+      3. posters: new bill 240.50
+      4. sun: sales 15,000.00 to 17,000.00    -2,000.00     240.50  -1,400.00    -840.50  share
+         counted from correction 2
+         late 0.00 to 240.50
+      5. crew: bill 5,000.00 to 4,000.00           0.00  -1,000.00     700.00     300.00  share
+      Revised                                 46,000.00   9,240.50  26,900.00   9,859.50  share
+
+    Harbor Arts Center pays Lantern Players 300.00.
+    """
+  expect_example_ending(26_600, corrections, ending)
+}
+
+test "rows follow the rounding to the cent, and a run with no bills has no table of them" {
+  deal = `
+    {
+      "show": "Solo", "company": "Mime Co", "venue": "Hall", "performances": 3,
+      "guarantee": 100, "share": 33.33, "expense_deadline": "2026-03-22", "expenses": {},
+      "cancellation": {"venue": 100, "company": 0, "force_majeure": 50}
+    }
+    `
+  signed = `
+    {"paid_to_company": 133.32, "books": {"bills": {}, "performances": {
+      "c": {"sales": 150, "attendance": 10},
+      "a": {"sales": 150.01, "attendance": 10},
+      "b": {"sales": 100, "attendance": 10}
+    }}}
+    `
+  corrections = `
+    [
+      {"type": "takings", "performance": "a", "sales": 150.02},
+      {"type": "takings", "performance": "a", "sales": 150.03},
+      {"type": "canceled", "performance": "b", "cause": "force_majeure"},
+      {"type": "takings", "performance": "c", "sales": 10000000000000000},
+      {"type": "takings", "performance": "c", "sales": 50},
+      {"type": "takings", "performance": "b", "refunds": 100}
+    ]
+    `
+  ending = """
+    Revised performances   Sales  Refunds  Takings  Attendance   Cancellation
+      c                    50.00     0.00    50.00          10           none
+      a                   150.03     0.00   150.03          10           none
+      b                   100.00   100.00     0.00           0  force_majeure
+
+    Corrections                                        Takings  Bills  Company   Venue      Basis
+      As signed                                         400.01   0.00   133.32  266.69      share
+      1. a: sales 150.01 to 150.02                        0.01   0.00     0.01    0.00      share
+      2. a: sales 150.02 to 150.03                        0.01   0.00     0.00    0.01      share
+      3. b: cancellation none to force_majeure            0.00   0.00     0.00    0.00      share
+         guarantee 100.00 to 83.34
+      4. c: sales 150.00 to 10,000,000,000,000,000.00
+      5. c: sales 10,000,000,000,000,000.00 to 50.00   -100.00   0.00   -33.33  -66.67      share
+         counted from correction 4
+      6. b: refunds 0.00 to 100.00                     -100.00   0.00   -16.66  -83.34  guarantee
+      Revised                                           200.03   0.00    83.34  116.69  guarantee
+
+    Mime Co repays Hall 49.98.
+    """
+  expect_ending(
+    json.decode_strict<Deal>(deal),
+    json.decode_strict<Signed>(signed),
+    corrections,
+    ending,
+  )
+}
