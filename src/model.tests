@@ -4,10 +4,11 @@
 import ./books { Bill, Books, Performance }
 import ./corrections { Canceled, Correction, NewBill, NewTakings, Played, ReducedBill }
 import ./deal { Bonus, CancellationTerms, Category, Cause, Deal }
+import ./itemized { itemize }
 import ./money { Percent, Usd }
 import ./reopening { Payment, Signed, reopen }
 import ./samples { march, sample_deal }
-import ./statement { statement }
+import ./statement { itemized_statement, statement }
 
 type Cents = Int where 0 <= it <= 60
 type Seats = Int where 0 <= it <= 5
@@ -289,4 +290,187 @@ test "a series of reopenings agrees with the model" (
     expect paid == now.company
     signed = reopened.to_sign
   }
+}
+
+fn model_performances(run: Run) -> List<Text> {
+  var lines: List<Text> = ["Revised performances Sales Refunds Takings Attendance Cancellation"]
+  for at, Night { kept, refunds, seats, canceled } in run.nights {
+    money = [kept + refunds, refunds, kept].map(dollars).join(" ")
+    lines.push("{at} {money} {if canceled is none { seats } else { 0 }} {cause(canceled)}")
+  }
+
+  lines
+}
+
+fn cause(canceled: Cause?) -> Text { canceled?.name else "none" }
+
+fn model_bills(terms: Terms, run: Run) -> List<Text> {
+  if run.invoices.is_empty() { return [] }
+
+  var lines: List<Text> = ["Revised bills Category Submitted Billed Allowed Above cap Late"]
+  var deducted = [0, 0]
+  for day in 1..=3 {
+    for at, invoice in run.invoices {
+      if invoice.day != day { continue }
+      kind = Int(invoice.kind)
+      var allowed = 0, over_cap = 0, late = 0
+      for _ in 0..invoice.cents {
+        if day > 2 {
+          late += 1
+        } else if terms.caps[kind] == deducted[kind] {
+          over_cap += 1
+        } else {
+          deducted[kind] += 1
+          allowed += 1
+        }
+      }
+
+      parts = [invoice.cents, allowed, over_cap, late].map(dollars).join(" ")
+      lines.push("{at} {invoice.kind.name} 2026-03-0{day} {parts}")
+    }
+  }
+
+  lines
+}
+
+// `over_refund` makes a night's refunds a cent more than its sales, until it's recounted.
+type Move = step(Step) | over_refund(Slot)
+
+// The model's corrections so far, and their rows. `shown` is as of the last row with figures.
+data Account {
+  run: Run,
+  shown: Figures,
+  over_refunded: [Bool; 3] = [false; 3],
+  waiting: Int = 0,  // how many rows since then have only a label
+  corrections: List<Correction> = [],
+  lines: List<Text> = [],
+}
+
+fn Account.refunds(self, at: Slot) -> Int {
+  night = @run.nights[at]
+  if @over_refunded[at] { night.kept + night.refunds + 1 } else { night.refunds }
+}
+
+fn from_to(label: Str, was: Int, now: Int) -> Text { "{label} {dollars(was)} to {dollars(now)}" }
+
+fn Account.label(self, move: Move) -> Text? {
+  match move {
+    :over_refund(at) => {
+      sales = @run.nights[at].kept + @run.nights[at].refunds
+      "{at}: {from_to("refunds", @refunds(at), sales + 1)}"
+    }
+    :step(:recount(at, kept, refunds)) => {
+      sales = from_to("sales", @run.nights[at].kept + @run.nights[at].refunds, kept + refunds)
+      "{at}: {sales}, {from_to("refunds", @refunds(at), refunds)}"
+    }
+    :step(:cancel(at, now)) => "{at}: cancellation {cause(@run.nights[at].canceled)} to {now.name}"
+    :step(:play(at, seats)) => {
+      was = @run.nights[at]
+      "{at}: cancellation {cause(was.canceled)} to none, attendance {was.seats} to {seats}"
+    }
+    :step(:invoice(invoice)) => "{@run.invoices.size}: new bill {dollars(invoice.cents)}"
+    :step(:halve(at)) => {
+      cents = try @run.invoices.get(at)?.cents
+      "{at}: {from_to("bill", cents, cents / 2)}"
+    }
+  }
+}
+
+fn Figures.billed(self) -> Int { @deducted.sum() + @over_cap.sum() + @late.sum() }
+
+fn correction_row(label: Str, cents: [Int], now: Figures) -> Text {
+  "{label} {cents.map(dollars).join(" ")} {basis(now)}"
+}
+
+fn Account.enter(edit self, terms: Terms, move: Move) {
+  label = "{@corrections.size + 1}. {@label(move) else return}"
+  match move {
+    :step(step) => {
+      @corrections.push(take_step(edit @run, step) else panic("it has a label"))
+      if step is :recount(at, _, _) { @over_refunded[at] = false }
+    }
+    :over_refund(at) => {
+      @over_refunded[at] = true
+      refunds = Usd.units(@refunds(at))
+      @corrections.push(:takings(NewTakings { performance: "{at}", refunds }))
+    }
+  }
+
+  if @over_refunded.has(true) {
+    @lines.push(label)
+    @waiting += 1
+    return
+  }
+
+  (was, now) = (@shown, model_figures(terms, @run))
+  changes = [
+    now.takings - was.takings,
+    now.billed() - was.billed(),
+    now.company - was.company,
+    now.venue - was.venue,
+  ]
+
+  @lines.push(correction_row(label, changes, now))
+  if @waiting > 0 {
+    @lines.push("counted from correction {@corrections.size - @waiting}")
+  }
+
+  for (total, before, after) in [
+    ("guarantee", was.guarantee, now.guarantee),
+    ("bonuses", was.bonuses, now.bonuses),
+    ("above cap", was.over_cap.sum(), now.over_cap.sum()),
+    ("late", was.late.sum(), now.late.sum()),
+  ] {
+    if before != after { @lines.push(from_to(total, before, after)) }
+  }
+
+  @shown = now
+  @waiting = 0
+}
+
+test "an itemized statement agrees with the model" (
+  terms: Terms,
+  closing_night: Run,
+  wrong_payment: Cents?,
+  moves: List<Move>,
+) {
+  was = model_figures(terms, closing_night)
+  paid: Int = wrong_payment else was.company
+  owed = was.company - paid
+  var account = Account { run: closing_night, shown: was }
+  account.lines = [
+    "Corrections Takings Bills Company Venue Basis",
+    correction_row("As signed", [was.takings, was.billed(), paid, was.venue + owed], was),
+  ]
+
+  if owed > 0 {
+    account.lines.push(correction_row("Underpaid at signing", [0, 0, owed, -owed], was))
+  }
+
+  if owed < 0 {
+    account.lines.push(correction_row("Overpaid at signing", [0, 0, owed, -owed], was))
+  }
+
+  for move in moves { account.enter(terms, move) }
+
+  // The last correction has to leave books that can be settled.
+  for at in 0..3 {
+    if account.over_refunded[at] { account.enter(terms, :step(:recount(at, 20, 1))) }
+  }
+
+  now = model_figures(terms, account.run)
+  plain = model_statement(terms, was, now, paid)
+  expected = plain[..plain.size - 1]
+    + model_performances(account.run)
+    + model_bills(terms, account.run)
+    + account.lines
+    + [correction_row("Revised", [now.takings, now.billed(), now.company, now.venue], now)]
+    + plain.last_items(1)
+
+  deal = real_deal(terms)
+  signed = Signed { paid_to_company: Usd.units(paid), books: real_books(closing_night), deal }
+  printed = itemized_statement(itemize(deal, signed, account.corrections))
+    .lines()
+    .map(text => text.words().list().join(" "))
+  expect printed.filter(text => not text.is_empty()) == expected
 }
