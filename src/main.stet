@@ -7,7 +7,7 @@ import system
 import ./corrections { Correction }
 import ./deal { Deal }
 import ./itemized { Items, itemize }
-import ./reopening { Reopening, Signed, reopen }
+import ./reopening { ReopenError, Reopening, Signed, reopen }
 import ./statement { itemized_statement, statement }
 
 // Revises a signed show settlement, and prints a supplemental one for each party.
@@ -66,30 +66,29 @@ data ItemizedJson { reopening: format.Flat<Reopening>, itemized: Items }
 
 ItemizedJson is Json
 
-fn output_for(options: Options, deal: Deal, signed: Signed, corrections: [Correction]) -> Text {
-  match (options.print, options.itemize) {
-    (:statement, false) => statement(reopen(deal, signed, corrections))
-    (:statement, true) => itemized_statement(itemize(deal, signed, corrections))
-    (:json, false) => as_json(reopen(deal, signed, corrections))
-    (:json, true) => {
-      itemized = itemize(deal, signed, corrections)
-      as_json(ItemizedJson {
-        reopening: format.Flat(itemized.reopening),
-        itemized: itemized.items(),
-      })
-    }
-    (:signed, _) => as_json(reopen(deal, signed, corrections).to_sign)
-  }
-}
-
-fn run(options: Options) {
+fn output_for(options: Options) -> Text {
   deal = read_json<Deal>(options.deal)
   signed = read_json<Signed>(options.signed)
   corrections = read_json<List<Correction>>(options.corrections)
-  output = output_for(options, deal, signed, corrections) catch e {
-    fail Failure { trouble: :refused, message: "{e}" }
+  if options.itemize and options.print != :signed {
+    itemized = itemize(deal, signed, corrections) catch e { fail refusal(e) }
+    if options.print == :statement { return itemized_statement(itemized) }
+    items = itemized.items()
+    return as_json(ItemizedJson { reopening: format.Flat(itemized.reopening), itemized: items })
   }
 
+  reopened = reopen(deal, signed, corrections) catch e { fail refusal(e) }
+  match options.print {
+    :statement => statement(reopened)
+    :json => as_json(reopened)
+    :signed => as_json(reopened.to_sign)
+  }
+}
+
+fn refusal(error: ReopenError) -> Failure { Failure { trouble: :refused, message: "{error}" } }
+
+fn run(options: Options) {
+  output = output_for(options)
   io.with_stdout(add => add(output)) catch e {
     fail Failure { trouble: :output_lost, message: "the output is incomplete: {e}" }
   }
