@@ -6,7 +6,7 @@ import json { Json }
 import system
 import ./corrections { Correction }
 import ./deal { Deal }
-import ./itemized { Items, itemize }
+import ./itemized { Itemized, Items, itemize }
 import ./reopening { ReopenError, Reopening, Signed, reopen }
 import ./statement { itemized_statement, statement }
 
@@ -66,15 +66,24 @@ data ItemizedJson { reopening: format.Flat<Reopening>, itemized: Items }
 
 ItemizedJson is Json
 
+// This isn't `as_json`, since no claim can say what the JSON of a `Flat` means.
+fn itemized_json(take itemized: Itemized) -> Text {
+  items = itemized.items()
+  whole = ItemizedJson { reopening: format.Flat(itemized.reopening), itemized: items }
+  json.pretty(json.encode(whole)) + "\n"
+}
+
 fn output_for(options: Options) -> Text {
   deal = read_json<Deal>(options.deal)
   signed = read_json<Signed>(options.signed)
   corrections = read_json<List<Correction>>(options.corrections)
   if options.itemize and options.print != :signed {
     itemized = itemize(deal, signed, corrections) catch e { fail refusal(e) }
-    if options.print == :statement { return itemized_statement(itemized) }
-    items = itemized.items()
-    return as_json(ItemizedJson { reopening: format.Flat(itemized.reopening), itemized: items })
+    return if options.print == :json {
+      itemized_json(itemized)
+    } else {
+      itemized_statement(itemized)
+    }
   }
 
   reopened = reopen(deal, signed, corrections) catch e { fail refusal(e) }
