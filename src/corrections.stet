@@ -42,6 +42,8 @@ pub data ReducedBill { bill: Text, amount: Amount }
 
 // The name of the performance or the bill that it corrects.
 pub fn Correction.target(self) -> Str {
+  claim result == subject(self)
+
   match self {
     :takings(change) => change.performance
     :canceled(change) => change.performance
@@ -204,6 +206,12 @@ pub spec fn bill_names_after(correction: Correction, names: [Text]) -> [Text] {
   if correction is :new_bill(new) { names + [new.bill] } else { names }
 }
 
+// All the entries but the named one, in order.
+pub spec fn apart_from<T: Copy>(entries: Map<Text, T>, name: Text) -> [T] {
+  at = entries.position(name) else return entries.values()
+  entries.values().without(at)
+}
+
 // Books that are being corrected. `spellings` finds a bill's name by its key, so that a new bill
 // isn't compared with every other.
 pub type Draft { pub readonly books: Books, spellings: Map<Text, Text> }
@@ -255,6 +263,10 @@ pub fn Draft.apply(edit self, correction: Correction) fails Refusal {
   claim if succeeds {
     @books.bills.keys() == bill_names_after(correction, was.bills.keys())
   }
+
+  claim apart_from(@books.performances, named) == apart_from(was.performances, named)
+  claim apart_from(@books.bills, named) == apart_from(was.bills, named)
+  claim @books.performances.size == was.performances.size
 
   // Whatever the rules above say, it does none of these harms.
   claim if fails { identical(@books, was) }

@@ -35,7 +35,10 @@ pub fn surviving_guarantee(
 
 // `kept` is the total of the performances' `kept_percent`, in hundredths of a percent.
 pub fn guarantee_for_parts(guarantee: Amount, kept: Int, performances: Int) -> Amount {
-  require performances >= 1, 0 <= kept <= whole * performances
+  proved require performances >= 1, 0 <= kept <= whole * performances <= Int.max_value()
+
+  claim result.units == (guarantee.units * kept).ceil_div(10_000 * performances)
+  claim result <= guarantee
 
   Usd(guarantee).mul_div(kept, whole * performances, :up) else never
 }

@@ -1,37 +1,71 @@
 // Settles the run after each correction. Calling `settle` each time would read all the books again,
 // so this keeps their sums, and recounts only the entry that a correction changes.
 
-import ./bonuses { Ladder }
+part running_lemmas
+
+import ./bonuses { Ladder, earned_cents }
 import ./books { Bill, Books, Performance }
-import ./corrections { Correction, Draft }
+import ./corrections { Correction, Draft, apart_from }
 import ./deal { Category, Deal }
-import ./expenses { Split }
-import ./guarantee { guarantee_for_parts, kept_percent }
-import ./money { Usd, max_amount }
+import ./expenses { Split, allowed_cents, billed_cents, late_cents, on_time_cents, within_cap }
+import ./guarantee { guarantee_for_parts, kept_parts, kept_percent }
+import ./money { Amount, Usd, max_amount }
 import ./problem { can_settle }
-import ./replay { none_refused }
-import ./settlement { Totals, divide }
+import ./replay { is_replay, none_refused, replayed_bill_names }
+import ./settlement { Totals, are_totals_of, audience, bonus_cents, divide, takings_cents }
+
+// The outcome is none if the books can't be settled, and otherwise their totals.
+pub spec fn is_outcome_of(outcome: Totals?, deal: Deal, books: Books) -> Bool {
+  totals = outcome else return not can_settle(deal, books)
+  can_settle(deal, books) and are_totals_of(totals, deal, books)
+}
+
+pub spec fn is_outcome_after(
+  outcome: Totals?,
+  deal: Deal,
+  signed: Books,
+  corrections: [Correction],
+) -> Bool {
+  every books: Books {
+    if is_replay(signed, corrections, books) { is_outcome_of(outcome, deal, books) }
+  }
+}
 
 // Has an item for each correction, which is none if the books that it leaves can't be settled.
 pub fn totals_after_each(deal: Deal, signed: Books, corrections: [Correction]) -> List<Totals?> {
   proved require can_settle(deal, signed), none_refused(signed, corrections)
 
+  claim never panics
+  claim result.size == corrections.size
+  claim every at, outcome in result {
+    is_outcome_after(outcome, deal, signed, corrections[..at + 1])
+  }
+
   ladder = Ladder(deal.bonuses)
-  var nights = NightSums {}, bills = BillSums { on_time: List.filled(deal.expenses.size, 0) }
-  for night in signed.performances.values() { nights.count(deal, night, 1) }
-  for bill in signed.bills.values() { bills.count(deal, bill, 1) }
-
+  var nights = NightSums(deal, signed.performances.values())
+  var bills = BillSums(deal, signed.bills.values())
   var draft = Draft(signed), outcomes = List<Totals?>()
-  for correction in corrections {
+  for at, correction in corrections {
+    invariant is_replay(signed, corrections[..at], draft.books)
+    invariant draft.books.bills.keys() == replayed_bill_names(signed, corrections[..at])
+    invariant draft.books.performances.size == deal.performances
+    invariant nights.are_of(deal, draft.books.performances.values())
+    invariant bills.are_of(deal, draft.books.bills.values())
+    invariant outcomes.size == at
+    invariant every done, outcome in outcomes {
+      is_outcome_after(outcome, deal, signed, corrections[..done + 1])
+    }
+
     name = correction.target()
-    if draft.books.performances.get(name) is some(night) { nights.count(deal, night, -1) }
-    if draft.books.bills.get(name) is some(bill) { bills.count(deal, bill, -1) }
-
+    nights.count_named(deal, draft.books.performances, name, -1)
+    bills.count_named(deal, draft.books.bills, name, -1)
     draft.apply(correction) catch _ { never }
+    nights.count_named(deal, draft.books.performances, name, 1)
+    bills.count_named(deal, draft.books.bills, name, 1)
 
-    if draft.books.performances.get(name) is some(night) { nights.count(deal, night, 1) }
-    if draft.books.bills.get(name) is some(bill) { bills.count(deal, bill, 1) }
-    outcomes.push(totals_from(deal, ladder, nights, bills))
+    outcome = totals_from(deal, ladder, nights, bills, proof_only(draft.books))
+    proof any_replay_has_this_outcome(outcome, deal, signed, corrections[..at + 1], draft.books)
+    outcomes.push(outcome)
   }
 
   outcomes
@@ -57,9 +91,45 @@ data BillSums {
 }
 
 // 1 counts an entry in, and -1 takes it out again.
-type Sign = i128 where -1 <= it <= 1
+type Sign = i128 where it == 1 or it == -1
+
+fn NightSums.new(deal: Deal, nights: [Performance]) -> NightSums {
+  claim result.are_of(deal, nights)
+
+  var sums = NightSums {}
+  for at, night in nights {
+    invariant sums.are_of(deal, nights[..at])
+
+    proof night_sums_have_room(sums, deal, nights[..at])
+    sums.count(deal, night, 1)
+  }
+
+  sums
+}
+
+fn NightSums.count_named(
+  edit self,
+  deal: Deal,
+  nights: Map<Text, Performance>,
+  name: Str,
+  sign: Sign,
+) {
+  proved require @are_of(deal, if sign == 1 { apart_from(nights, name) } else { nights.values() })
+
+  claim @are_of(deal, if sign == 1 { nights.values() } else { apart_from(nights, name) })
+
+  night = nights.get(name) else return
+  proof night_sums_have_room(
+    self,
+    deal,
+    if sign == 1 { apart_from(nights, name) } else { nights.values() },
+  )
+  @count(deal, night, sign)
+}
 
 fn NightSums.count(edit self, deal: Deal, night: Performance, sign: Sign) {
+  proved require @have_room()
+
   @sales += sign * night.sales.units
   @takings += sign * (night.sales.units - night.refunds.units)
   if night.refunds > night.sales { @over_refunded += sign }
@@ -68,7 +138,50 @@ fn NightSums.count(edit self, deal: Deal, night: Performance, sign: Sign) {
   @kept += sign * kept_percent(deal.cancellation, night).units
 }
 
+fn BillSums.new(deal: Deal, bills: [Bill]) -> BillSums {
+  claim result.are_of(deal, bills)
+
+  var sums = BillSums { on_time: List.filled(deal.expenses.size, 0) }
+  for at, bill in bills {
+    invariant sums.are_of(deal, bills[..at])
+
+    spec before = sums
+    proof bill_sums_have_room(sums, deal, bills[..at])
+    sums.count(deal, bill, 1)
+    proof one_more_bill(before, sums, deal, bills[..at], bills[..at + 1], bill)
+  }
+
+  sums
+}
+
+fn BillSums.count_named(edit self, deal: Deal, bills: Map<Text, Bill>, name: Str, sign: Sign) {
+  proved require @are_of(deal, if sign == 1 { apart_from(bills, name) } else { bills.values() })
+
+  claim @are_of(deal, if sign == 1 { bills.values() } else { apart_from(bills, name) })
+
+  bill = bills.get(name) else return
+  spec before = self
+  proof bill_sums_have_room(
+    self,
+    deal,
+    if sign == 1 { apart_from(bills, name) } else { bills.values() },
+  )
+  @count(deal, bill, sign)
+  proof one_more_bill(
+    if sign == 1 { before } else { self },
+    if sign == 1 { self } else { before },
+    deal,
+    apart_from(bills, name),
+    bills.values(),
+    bill,
+  )
+}
+
 fn BillSums.count(edit self, deal: Deal, bill: Bill, sign: Sign) {
+  proved require @have_room(), @on_time.size == deal.expenses.size
+
+  claim if sign == 1 { @exceed(old self, deal, bill) } else { (old self).exceed(self, deal, bill) }
+
   cents = sign * bill.amount.units
   is_late = bill.submitted > deal.expense_deadline
   @billed += cents
@@ -88,11 +201,30 @@ fn capped(cents: i128, category: Category) -> i128 {
   if category.cap is some(cap) { min(cents, cap.units) } else { cents }
 }
 
-fn totals_from(deal: Deal, ladder: Ladder, nights: NightSums, bills: BillSums) -> Totals? {
+fn totals_from(
+  deal: Deal,
+  ladder: Ladder,
+  nights: NightSums,
+  bills: BillSums,
+  books: ProofOnly<Books>,
+) -> Totals? {
+  proved require nights.are_of(deal, books.performances.values())
+  proved require bills.are_of(deal, books.bills.values())
+  proved require is_permutation(ladder.bonuses, deal.bonuses)
+
+  // No correction can spoil these.
+  proved require books.performances.size == deal.performances <= Int.max_value() / 10_000
+  proved require deal.bonuses.sum(bonus => bonus.amount.units) <= max_amount.units
+
+  claim never panics
+  claim is_outcome_of(result, deal, books)
+
   if nights.over_refunded > 0 or bills.unlisted > 0 { return none }
   if nights.sales > max_amount.units or bills.billed > max_amount.units { return none }
   if nights.recorded > Int.max_value() { return none }
 
+  proof settled_sums_are_in_range(deal, books)
+  prove earned_cents(ladder.bonuses, audience(books)) == bonus_cents(deal, books)
   expenses = Split {
     allowed: usd(bills.allowed),
     over_cap: usd(bills.billed - bills.allowed - bills.late),
@@ -103,4 +235,8 @@ fn totals_from(deal: Deal, ladder: Ladder, nights: NightSums, bills: BillSums) -
   divide(deal, usd(nights.takings), expenses, guarantee, ladder.earned(Int(nights.audience)))
 }
 
-fn usd(cents: i128) -> Usd { Usd.units(Int(cents)) }
+fn usd(cents: i128) -> Amount {
+  require 0 <= cents <= max_amount.units
+
+  Usd.units(Int(cents))
+}

@@ -4,7 +4,9 @@ pub module
 
 import ./books { Books, Performance }
 import ./deal { Attendance, Bonus, Deal }
-import ./expenses { Expenses, Split, allowed_cents, billed_cents, is_breakdown_of, split_expenses }
+import ./expenses {
+  Expenses, Split, allowed_cents, billed_cents, is_breakdown_of, late_cents, split_expenses,
+}
 import ./guarantee { kept_parts, surviving_guarantee }
 import ./money { Amount, Usd, max_amount, percent_of }
 import ./problem { Problem, can_settle, find_problem, has_problem }
@@ -90,6 +92,21 @@ pub spec fn is_settlement_of(settled: Settlement, deal: Deal, books: Books) -> B
     and settled.bonuses.units == bonus_cents(deal, books)
     and settled.company.units == payout_cents(deal, books)
     and settled.company.units + settled.venue.units + billed_cents(bills) == takings_cents(books)
+}
+
+// Every total is the one that the deal and the books give.
+pub spec fn are_totals_of(totals: Totals, deal: Deal, books: Books) -> Bool {
+  bills = books.bills.values()
+  totals.takings.units == takings_cents(books)
+    and totals.expenses.allowed.units == allowed_cents(deal, bills)
+    and totals.expenses.late.units == late_cents(deal, bills)
+    and totals.expenses.billed().units == billed_cents(bills)
+    and totals.guarantee.units == guarantee_cents(deal, books)
+    and totals.share.units == share_cents(deal, books)
+    and (totals.basis == :share) == (share_cents(deal, books) > guarantee_cents(deal, books))
+    and totals.bonuses.units == bonus_cents(deal, books)
+    and totals.company.units == payout_cents(deal, books)
+    and totals.company.units + totals.venue.units + billed_cents(bills) == takings_cents(books)
 }
 
 pub fn settle(deal: Deal, books: Books) -> Settlement fails Problem {
