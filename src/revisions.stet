@@ -6,7 +6,7 @@ import ./books { Books }
 import ./corrections { Correction, Draft }
 import ./deal { Attendance, Cause }
 import ./money { Amount }
-import ./replay { none_refused }
+import ./replay { is_replay, none_refused, replayed_bill_names }
 
 // `name` is the performance's or the bill's. Each figure that's given is listed, changed or not.
 pub data Revision { name: Text, figures: List<Figure> }
@@ -22,8 +22,14 @@ pub type Figure =
 internal fn revisions_of(signed: Books, corrections: [Correction]) -> List<Revision> {
   proved require none_refused(signed, corrections)
 
+  claim never panics
+  claim result.size == corrections.size
+
   var draft = Draft(signed), revisions = List<Revision>()
-  for correction in corrections {
+  for at, correction in corrections {
+    invariant is_replay(signed, corrections[..at], draft.books)
+    invariant draft.books.bills.keys() == replayed_bill_names(signed, corrections[..at])
+
     figures = figures_of(draft.books, correction)
     revisions.push(Revision { name: correction.target(), figures })
     draft.apply(correction) catch _ { never }
@@ -32,7 +38,7 @@ internal fn revisions_of(signed: Books, corrections: [Correction]) -> List<Revis
   revisions
 }
 
-fn figures_of(books: Books, correction: Correction) -> List<Figure> {
+inline fn figures_of(books: Books, correction: Correction) -> List<Figure> {
   match correction {
     :takings(change) => {
       was = books.performances[change.performance]
