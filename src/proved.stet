@@ -4,18 +4,22 @@
 
 pub module
 
-part bill_lemmas, repeat_lemmas
+part bill_lemmas, repeat_lemmas, step_lemmas
 
 import ./books { Bill, Books }
 import ./corrections { Correction, NewBill, as_bill, names_bill }
 import ./deal { Deal }
 import ./expenses { allowed_cents, billed_cents, on_time_cents, within_cap }
 import ./guarantee { kept_parts }
+import ./itemized { Effect, Itemized, covered, is_chain, itemize }
 import ./money { Amount }
 import ./problem { can_settle }
 import ./reopening { Reopening, Signed, reopen }
 import ./replay { is_replay, none_refused, refusal_after, replayed_bill, replayed_performance }
-import ./settlement { bonus_cents, guarantee_cents, payout_cents, settle, takings_cents }
+import ./running { is_outcome_after }
+import ./settlement {
+  Totals, are_totals_of, bonus_cents, guarantee_cents, payout_cents, settle, takings_cents,
+}
 
 // The payout is at least the exact, unrounded guarantee that survives. Both sides are multiplied
 // out, so that there's no division.
@@ -299,4 +303,82 @@ pub proof fn the_same_corrections_are_never_paid_twice(
   }
 
   the_order_of_the_books_changes_nothing(deal, again.to_sign.books, paid.books)
+}
+
+// The rows of Corrections, from `As signed` down to these effects, add up to `total`'s revised
+// figures.
+pub spec fn rows_add_up_to(reopened: Reopening, effects: [Effect], total: Reopening) -> Bool {
+  Reopening { before, company, venue, underpaid_at_signing, .. } = reopened
+  before.takings.units + effects.sum(effect => effect.step.takings.units)
+      == total.after.takings.units
+    and before.expenses.total.billed().units + effects.sum(effect => effect.step.bills.units)
+      == total.after.expenses.total.billed().units
+    and company.signed.units
+        + underpaid_at_signing.units
+        + effects.sum(effect => effect.step.company.units)
+      == total.company.revised.units
+    and venue.signed.units
+        - underpaid_at_signing.units
+        + effects.sum(effect => effect.step.venue.units)
+      == total.venue.revised.units
+}
+
+pub proof fn the_rows_add_up_to_revised(deal: Deal, signed: Signed, corrections: [Correction]) {
+  require itemize(deal, signed, corrections) succeeds
+
+  spec itemized = itemize(deal, signed, corrections)
+
+  claim rows_add_up_to(itemized.reopening, itemized.effects, reopen(deal, signed, corrections))
+
+  spec count = itemized.effects.size
+  prove corrections[..corrections.size] == corrections
+  steps_add_up(itemized.reopening.before.totals(), itemized.effects, count)
+  prove itemized.effects[..count] == itemized.effects
+  if count > 0 {
+    an_outcome_is_a_reopening(
+      itemized.effects[count - 1].now,
+      deal,
+      signed,
+      corrections,
+      corrections.size,
+    )
+  }
+}
+
+pub proof fn a_running_total_is_a_reopening_with_the_corrections_so_far(
+  deal: Deal,
+  signed: Signed,
+  corrections: [Correction],
+  at: Int,
+) {
+  require itemize(deal, signed, corrections) succeeds
+
+  spec itemized = itemize(deal, signed, corrections)
+
+  require 0 <= at < itemized.effects.size
+
+  spec effect = itemized.effects[at]
+
+  claim reopen(deal, signed, corrections[..effect.step.last]) returns so_far
+    and rows_add_up_to(itemized.reopening, itemized.effects[..at + 1], so_far)
+    and effect.step.basis == so_far.after.basis
+    and effect.now == so_far.after.totals()
+
+  steps_add_up(itemized.reopening.before.totals(), itemized.effects, at + 1)
+  an_outcome_is_a_reopening(effect.now, deal, signed, corrections, effect.step.last)
+}
+
+// A correction goes without figures only if stopping there would be refused.
+pub proof fn a_row_with_only_a_label_could_not_be_settled(
+  deal: Deal,
+  signed: Signed,
+  corrections: [Correction],
+  at: Int,
+  number: Int,
+) {
+  require itemize(deal, signed, corrections) succeeds
+  require itemize(deal, signed, corrections).effects.get(at) is some(effect)
+    and effect.step.first <= number < effect.step.last
+
+  claim not (reopen(deal, signed, corrections[..number]) succeeds)
 }
