@@ -25,7 +25,6 @@ pub fn Ladder.new(bonuses: [Bonus]) -> Ladder {
   rising = bonuses.sorted_by(bonus => bonus.attendance)
   var totals: List<Amount> = [0]
   for at, bonus in rising {
-    invariant totals.size == at + 1
     invariant every n, total in totals { total.units == rising[..n].sum(done => done.amount.units) }
 
     totals.push(totals[at] + bonus.amount)
@@ -38,9 +37,5 @@ pub fn Ladder.earned(self, attendance: Attendance) -> Amount {
   claim result.units == earned_cents(@bonuses, attendance)
 
   reached = @bonuses.partition_point(bonus => bonus.attendance <= attendance)
-  prove earned_cents(@bonuses[..reached], attendance)
-    == @bonuses[..reached].sum(bonus => bonus.amount.units)
-  prove earned_cents(@bonuses[reached..], attendance) == 0
-  prove @bonuses == @bonuses[..reached] + @bonuses[reached..]
   @totals[reached]
 }

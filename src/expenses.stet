@@ -236,16 +236,10 @@ internal proof fn bills_add_up(
 
   claim every row in expenses.by_category { bills_add_up_to(lines, row.category, row.split) }
 
-  spec listed = lines.map(line => line.bill)
   prove every at, row in expenses.by_category {
     bills_add_up_to(lines, row.category, row.split)
   } by {
-    prove is_line_for(row, deal, bills.values(), at)
     a_cap_is_used_up_in_turn(lines, deal, row.category, deal.expenses.value_at(at))
-    prove on_time_cents(deal, listed, row.category)
-      == on_time_cents(deal, bills.values(), row.category)
-    prove late_cents_in(deal, listed, row.category)
-      == late_cents_in(deal, bills.values(), row.category)
   }
 }
 

@@ -7,10 +7,10 @@ import ./books { Books }
 import ./corrections { Correction }
 import ./deal { Deal }
 import ./expenses { BillSplit, bills_add_up, bills_add_up_to, is_split_of_bills, split_bills }
-import ./money { Amount, Usd, max_amount }
+import ./money { Amount, Usd }
 import ./reopening { ReopenError, Reopening, Signed, reopen }
 import ./revisions { Revision, revisions_of }
-import ./running { is_outcome_after, totals_after_each }
+import ./running { is_balanced, is_outcome_after, totals_after_each }
 import ./settlement { Basis, Totals }
 
 // Only `itemize` builds one, so its items stay with the deal and the corrections that were
@@ -161,8 +161,10 @@ fn effects_of(signed: Totals, outcomes: [Totals?]) -> List<Effect> {
     invariant is_chain(signed, effects)
     invariant every effect in effects { is_read_from(effect, outcomes) }
     invariant first == covered(effects, effects.size) + 1 and 1 <= first <= at + 1
-    invariant was == (effects.last()?.now else signed) and is_balanced(was)
     invariant every skipped in first - 1..at { outcomes[skipped] is none }
+
+    // Each step starts from the last totals that could be settled.
+    invariant was == (effects.last()?.now else signed) and is_balanced(was)
 
     now = outcome else continue
     step = Step {
@@ -181,11 +183,6 @@ fn effects_of(signed: Totals, outcomes: [Totals?]) -> List<Effect> {
   }
 
   effects
-}
-
-spec fn is_balanced(totals: Totals) -> Bool {
-  totals.company.units + totals.venue.units + totals.expenses.billed().units == totals.takings.units
-    and totals.expenses.billed() <= max_amount
 }
 
 spec fn is_read_from(effect: Effect, outcomes: [Totals?]) -> Bool {

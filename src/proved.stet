@@ -331,9 +331,7 @@ pub proof fn the_rows_add_up_to_revised(deal: Deal, signed: Signed, corrections:
   claim rows_add_up_to(itemized.reopening, itemized.effects, reopen(deal, signed, corrections))
 
   spec count = itemized.effects.size
-  prove corrections[..corrections.size] == corrections
   steps_add_up(itemized.reopening.before.totals(), itemized.effects, count)
-  prove itemized.effects[..count] == itemized.effects
   if count > 0 {
     an_outcome_is_a_reopening(
       itemized.effects[count - 1].now,

@@ -31,6 +31,12 @@ pub spec fn is_outcome_after(
   }
 }
 
+// This bounds the venue's share, so that one can be subtracted from another.
+pub spec fn is_balanced(totals: Totals) -> Bool {
+  totals.company.units + totals.venue.units + totals.expenses.billed().units == totals.takings.units
+    and totals.expenses.billed() <= max_amount
+}
+
 // Has an item for each correction, which is none if the books that it leaves can't be settled.
 pub fn totals_after_each(deal: Deal, signed: Books, corrections: [Correction]) -> List<Totals?> {
   proved require can_settle(deal, signed), none_refused(signed, corrections)
@@ -39,6 +45,10 @@ pub fn totals_after_each(deal: Deal, signed: Books, corrections: [Correction]) -
   claim result.size == corrections.size
   claim every at, outcome in result {
     is_outcome_after(outcome, deal, signed, corrections[..at + 1])
+  }
+
+  claim every outcome in result {
+    if outcome is some(totals) { is_balanced(totals) }
   }
 
   ladder = Ladder(deal.bonuses)
@@ -98,8 +108,6 @@ fn NightSums.new(deal: Deal, nights: [Performance]) -> NightSums {
 
   var sums = NightSums {}
   for at, night in nights {
-    invariant sums.are_of(deal, nights[..at])
-
     proof night_sums_have_room(sums, deal, nights[..at])
     sums.count(deal, night, 1)
   }
@@ -143,8 +151,6 @@ fn BillSums.new(deal: Deal, bills: [Bill]) -> BillSums {
 
   var sums = BillSums { on_time: List.filled(deal.expenses.size, 0) }
   for at, bill in bills {
-    invariant sums.are_of(deal, bills[..at])
-
     spec before = sums
     proof bill_sums_have_room(sums, deal, bills[..at])
     sums.count(deal, bill, 1)

@@ -97,8 +97,6 @@ proof fn night_sums_have_room(sums: NightSums, deal: Deal, nights: [Performance]
   sum_bounds(nights, night => night.sales.units, 0, most)
   sum_bounds(nights, night => night.sales.units - night.refunds.units, -most, most)
   sum_bounds(nights, night => night.attendance, 0, most)
-  sum_bounds(nights, night => if night.canceled is none { night.attendance } else { 0 }, 0, most)
-  prove 0 <= kept_parts(deal.cancellation, nights) <= 10_000 * nights.size
 }
 
 proof fn bill_sums_have_room(sums: BillSums, deal: Deal, bills: [Bill]) {
@@ -107,8 +105,6 @@ proof fn bill_sums_have_room(sums: BillSums, deal: Deal, bills: [Bill]) {
   claim sums.have_room()
 
   sum_bounds(bills, bill => bill.amount.units, 0, Int.max_value())
-  prove every name: Text { 0 <= on_time_cents(deal, bills, name) <= billed_cents(bills) }
-  prove 0 <= late_cents(deal, bills)
   allowed_bills_are_on_time(deal, bills)
 }
 
@@ -118,14 +114,6 @@ proof fn allowed_bills_are_on_time(deal: Deal, bills: [Bill]) {
   if bills.last() is some(bill) {
     earlier = bills[..bills.size - 1]
     allowed_bills_are_on_time(deal, earlier)
-    if deal.expenses.position(bill.category) is some(at) {
-      sum_differs_at(
-        deal.expenses.entry_list(),
-        at,
-        entry => within_cap(on_time_cents(deal, bills, entry.key), entry.value),
-        entry => within_cap(on_time_cents(deal, earlier, entry.key), entry.value),
-      )
-    }
   }
 }
 
