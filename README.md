@@ -22,6 +22,31 @@ The recount loses a bonus, so the company repays 1,000.00. The command writes no
 with 1 if it refuses the input, 2 for a wrong option or an unreadable file, and 3 if output was lost.
 Always send `--print signed` to a new file, since `>` empties the old one before it's read.
 
+### Itemizing
+
+    tmp/main example/deal.json example/signed.json example/corrections.json --itemize
+
+That prints [the statement with three more tables](example/itemized.txt):
+
+- **Revised performances**, in the books' order.
+- **Revised bills**, by date submitted and then in the books' order, where new bills come last.
+  On-time bills use up their category's cap in that order. With no bills, it's left out.
+- **Corrections**, from the signed totals down to the revised ones. Each correction's row is what it
+  changes once those before it are applied. Under it is any change to the surviving guarantee, the
+  bonuses, or the expenses that are above their caps or late.
+
+**Reordering the corrections can change their rows,** even when the payment stays the same. A bill
+that's entered while the share wins may cost the company something, and the same bill costs it
+nothing after a refund has left it on its guarantee.
+
+A correction that leaves refunds above sales, or a total too large, has only its label. The next row
+with figures carries its change, and says `counted from correction N`.
+
+With `--print json`, the option adds the field `"itemized"`, with two lists in the tables' order.
+Each of `"bills"` has `bill`, `allowed`, `over_cap` and `late`. `"steps"` has an entry for each
+numbered row with figures: `first` and `last` (the corrections that it covers, from 1), `takings`,
+`bills`, `company`, `venue` and `basis`. With `--print signed`, the option changes nothing.
+
 ## How a run is settled
 
 - **Takings** are sales less refunds.
@@ -83,6 +108,11 @@ import its modules by path, as [example/demo.stet](example/demo.stet) does. In a
 | `settlement.settle(deal, books)` | A `Settlement`, as on closing night |
 | `reopening.reopen(deal, signed, corrections)` | A `Reopening`: each party's supplement, the payment that's due, the settlements before and after, and what to sign |
 | `statement.statement(reopened)` | The statement, as text, under the deal that was reopened |
+| `itemized.itemize(deal, signed, corrections)` | An `Itemized`: the same `Reopening`, each bill's parts, and what each correction says and does. Its `items()` are the JSON's `"itemized"` |
+| `statement.itemized_statement(itemized)` | The statement with the three tables, as text |
+
+Only `itemize` builds an `Itemized`. A caller can't change one or decode one from JSON, so its
+figures and text are always those of its own deal and corrections.
 
 ## What's proved, and what's only tested
 
@@ -118,6 +148,16 @@ books that the library accepts.
    files are, opens and moves no money too. Reading the printed file back is only tested.
 9. No bill that the corrections add is a spelling of any other in the books. Which names count as
    spellings of each other is only tested.
+10. The signed totals, any mistake at signing and the corrections' steps add up to the revised
+    takings, bills, payout and venue's share. Up to any step, they add up to what a reopening with
+    only the corrections so far gives, and the step has that reopening's basis and totals. Every
+    correction is in exactly one step, and goes without figures of its own just when a reopening
+    that stopped there would be refused. Putting these figures in the table is only tested.
+11. Each bill is listed once, by date, and gets what those above it left of its cap. Its parts add up
+    to its amount, and a category's bills add up to its allowed, above-cap and late expenses. The
+    order of bills with the same date is only tested.
+12. `itemize` gives the same `Reopening` as `reopen`, or the same refusal. It always ends, and never
+    overflows or panics.
 
 These are proved too:
 
@@ -128,7 +168,8 @@ These are proved too:
   performance sold, have a bill in an unknown category or have totals too large to work with, and
   the problem that it reports is really there. `reopen` refuses only such books, signed or
   corrected, and the deals and corrections above. Both always end, and never overflow or panic.
-- The JSON text that the command makes from a `Reopening` or a `Signed` stands for that value.
+- The JSON text that the command makes from a `Reopening` or a `Signed` stands for that value. With
+  `--print json --itemize`, that's only tested.
 
 ### Where the proofs stop
 
@@ -142,8 +183,9 @@ goes unnoticed, and can make a wrong payment:
 
 ### Only tested
 
-- The statement's text. Each line is compared with a slow model in src/model.tests, on generated
-  runs, and its layout with the example.
+- The statement's text, itemized or not, including the corrections' labels. Each line is compared
+  with a slow model in src/model.tests, on generated runs, and its layout with the examples.
+- That itemizing takes time about in step with the input, by test/large_itemized.py.
 - Reading the three files, including which fields can be null or left out, that a printed signed
   file reads back, and the JSON's field names.
 - Which field is named when two deals differ.
