@@ -2,17 +2,21 @@
 
 ## Open questions about the spec
 
-None.
+- **May the minimum payment hold back part of the guarantee?** The ticket carries forward every
+  balance under the minimum, perhaps for good, but SPEC.md says that the company never receives less
+  than its surviving guarantee. They clash when the company has been paid less than that guarantee,
+  and its balance is under the minimum. For now the guarantee wins, and that balance is paid whole.
 
 ## Rules that must always hold
 
-1. The company never receives less than the guarantee that survives the cancellations.
-2. The company gets the greater of that guarantee and its share of takings after allowed expenses,
-   plus every attendance bonus that it earned.
+1. The company never receives less than the guarantee that survives the cancellations, whatever the
+   minimum payment is.
+2. The company's payout is the greater of that guarantee and its share of takings after allowed
+   expenses, plus every attendance bonus that it earned.
 3. An expense that's late or above its cap falls on the venue, and never costs the company a cent.
 4. The company's payout, the venue's share and the bills add up to the takings, to the cent.
-5. Nothing is paid twice: what was already paid and the supplemental payment add up to the revised
-   payout, and no bill is counted twice.
+5. Nothing is paid twice: what was already paid, the supplemental payment and the balance carried
+   forward add up to the revised payout, to the cent, and no bill is counted twice.
 6. A correction changes only what it names, and one that can't be applied is refused, never skipped.
 7. No money moves under a deal that differs from the one that the signed settlement holds.
 8. A signed file that `--print signed` wrote, in any version, opens with its own deal, and with no
@@ -25,6 +29,8 @@ None.
 11. Each bill's parts add up to its amount, and a category's bills add up to its row of expenses.
 12. Itemizing never changes a payment or a refusal.
 13. Itemized figures and text are only ever those of the reopening's own deal and corrections.
+14. A balance that's carried forward is under the minimum payment, however many reopenings there
+    have been.
 
 ## Other rules that a user would notice
 
@@ -35,11 +41,14 @@ None.
 - A cancellation lowers no bonus's threshold or expense cap, and doesn't make up for lost takings,
   even if the venue was at fault. Its cause affects only the guarantee.
 - An overpaid company pays money back, down to its revised payout, which is never below the
-  surviving guarantee.
+  surviving guarantee. A balance under the minimum payment is carried forward instead.
 - The company and the venue are the only parties. The venue holds the takings and pays every bill.
   An agent's commission, or repaying a bill that the company paid, is settled elsewhere.
 - If the signed amount doesn't follow from the signed figures, and the signed settlement holds the
-  deal, the reopening reports the difference and makes it good. If it holds no deal, it's refused.
+  deal, the reopening reports the difference and counts it toward the balance. If it holds no deal,
+  it's refused, even if the difference is under the minimum payment.
+- A balance under the minimum payment that's paid to meet the guarantee has the usual `pays`
+  sentence and `"venue_pays"`, with no word about the minimum.
 - A reopening from an out-of-date signed file isn't stopped, since the library remembers nothing.
 - If the share equals the guarantee, the basis is reported as the guarantee.
 - A bill submitted on the day of the deadline is on time. A late one uses up none of its cap.
