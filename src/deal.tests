@@ -4,8 +4,15 @@ test "a deal that's written as JSON reads back, with its caps and its uncapped c
   expect json.decode_strict<Deal>(json.encode(sample_deal())) == sample_deal()
 }
 
+test "a minimum is written last, and only if it's above 0, but no bonuses are still written" {
+  deal = Deal { ..sample_deal(), bonuses: [] }
+  expect json.encode(deal).ends_with(`,"bonuses":[]}`)
+  expect json.encode(Deal { ..deal, minimum_payment: 0.01 })
+    .ends_with(`,"bonuses":[],"minimum_payment":0.01}`)
+}
+
 test "the first field that differs is named, for every set of fields" {
-  changed = List.filled_by(10, _ => each(false, true))
+  changed = List.filled_by(11, _ => each(false, true))
   var other = sample_deal()
   if changed[0] { other.show = "the tempest" }
   if changed[1] { other.company += " " }
@@ -17,9 +24,10 @@ test "the first field that differs is named, for every set of fields" {
   if changed[7] { other.expense_deadline = march(23) }
   if changed[8] { other.expenses["ticketing"].cap = 0 }
   if changed[9] { other.bonuses.reverse() }
+  if changed[10] { other.minimum_payment = 0.01 }
 
-  order =
-    "show company venue performances guarantee share cancellation expense_deadline expenses bonuses"
+  order = "show company venue performances guarantee share cancellation expense_deadline expenses "
+    + "bonuses minimum_payment"
   expect first_difference(sample_deal(), other)?.name
-    == order.words().get(changed.find(true) else 10)
+    == order.words().get(changed.find(true) else 11)
 }

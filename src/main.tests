@@ -490,3 +490,43 @@ test "books that can't be settled after the last correction are refused, itemize
     }
   })
 }
+
+// The example's deal, with this text as its "minimum_payment".
+fn deal_with_minimum(minimum: Str) -> Text {
+  "{example_deal.trim_end().trim_suffix("}")}, \"minimum_payment\": {minimum}}"
+}
+
+test "a minimum that isn't an amount is refused" with scenarios {
+  (minimum, reason) = each(
+    ("-0.01", "must be 0 to 10000000000000000"),
+    ("10000000000000000.01", "must be 0 to 10000000000000000"),
+    ("25.001", "must have at most 2 digits after the point"),
+    ("null", "is null"),
+  )
+  expect_refusal("deal", deal_with_minimum(minimum), "deal: \"minimum_payment\": {reason}")
+}
+
+test "a minimum that the signed deal doesn't have is refused" with scenarios {
+  with_example(() => {
+    write_file("deal", deal_with_minimum("25"))
+    write_file("signed", signed_with(each(Text(example_deal), deal_with_minimum("25.01"))))
+    expect run_command("deal signed corrections") == CommandResult {
+      exit_code: 1,
+      stderr: "reopen: the deal differs from the one in the signed settlement, "
+        + "in \"minimum_payment\"\n",
+    }
+  })
+}
+
+test "a minimum of 0 equals none, and isn't printed" with scenarios {
+  command = "deal signed corrections --print {each("statement", "json", "signed")}"
+  with_example(() => {
+    write_file("signed", signed_with(example_deal))
+    write_file("corrections", "[{new_bill("postage", 6)}]")
+    without = run_command(command)
+    expect without.exit_code == 0 and not without.stdout.contains("minimum")
+
+    write_file("deal", deal_with_minimum("0"))
+    expect run_command(command) == without
+  })
+}
