@@ -22,6 +22,7 @@ data Terms {
   cancellation: CancellationTerms,
   caps: [Cents?; 2],
   bonuses: [(Seats, Cents); 2],
+  minimum: Cents?,
 }
 
 data Night { kept: Cents, refunds: Cents, seats: Seats, canceled: Cause? }
@@ -92,6 +93,13 @@ fn model_figures(terms: Terms, run: Run) -> Figures {
   Figures { takings, deducted, over_cap, late, seats, guarantee, share, bonuses, company, venue }
 }
 
+// A balance that isn't zero and is under the minimum waits, unless the guarantee is still unpaid.
+fn is_carried(terms: Terms, now: Figures, paid: Int) -> Bool {
+  minimum = terms.minimum else return false
+  if paid < now.guarantee { return false }
+  1 <= (now.company - paid).abs() < minimum
+}
+
 // The statement's lines that aren't blank, with single spaces between the columns.
 fn model_statement(terms: Terms, was: Figures, now: Figures, paid: Int) -> List<Text> {
   percent = dollars(terms.share.units).trim_suffix("0").trim_suffix(".0")
@@ -138,8 +146,14 @@ fn model_statement(terms: Terms, was: Figures, now: Figures, paid: Int) -> List<
     lines.push("{kind.name} {cap} {dollars(parts.sum())} {parts.map(dollars).join(" ")}")
   }
 
+  owed = "{dollars((now.company - paid).abs())}, which is carried forward, "
+    + "as the minimum payment is {dollars(terms.minimum else 0)}."
   lines.push(
-    if paid < now.company {
+    if is_carried(terms, now, paid) and paid < now.company {
+      "Harbor Arts Center owes Lantern Players {owed}"
+    } else if is_carried(terms, now, paid) {
+      "Lantern Players owes Harbor Arts Center {owed}"
+    } else if paid < now.company {
       "Harbor Arts Center pays Lantern Players {dollars(now.company - paid)}."
     } else if paid > now.company {
       "Lantern Players repays Harbor Arts Center {dollars(paid - now.company)}."
@@ -176,6 +190,7 @@ fn real_deal(terms: Terms) -> Deal {
       attendance: seats,
       amount: Usd.units(cents),
     }),
+    minimum_payment: Usd.units(terms.minimum else 0),
   }
 }
 
@@ -244,7 +259,7 @@ test "a series of reopenings agrees with the model" (
   terms: Terms,
   closing_night: Run,
   first_payment: Cents,
-  rounds: [List<Step>; 2],
+  rounds: [List<Step>; 3],
   holds_deal: Bool,
 ) {
   deal = real_deal(terms)
@@ -275,6 +290,8 @@ test "a series of reopenings agrees with the model" (
     printed = statement(reopened).lines().map(text => text.words().list().join(" "))
     expect printed.filter(text => not text.is_empty()) == model_statement(terms, was, now, paid)
 
+    expected_carry = if is_carried(terms, now, paid) { now.company - paid } else { 0 }
+    var carried = 0
     match reopened.payment {
       :nothing => {}
       :venue_pays(amount) => {
@@ -285,9 +302,19 @@ test "a series of reopenings agrees with the model" (
         expect amount > 0
         paid -= amount.units
       }
+      :venue_owes(amount) => {
+        expect amount > 0
+        carried = amount.units
+      }
+      :company_owes(amount) => {
+        expect amount > 0
+        carried = -amount.units
+      }
     }
 
-    expect paid == now.company
+    expect carried == expected_carry
+    expect paid + carried == now.company and paid >= now.guarantee
+    expect reopened.to_sign.paid_to_company.units == paid
     signed = reopened.to_sign
   }
 }

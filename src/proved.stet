@@ -14,7 +14,7 @@ import ./guarantee { kept_parts }
 import ./itemized { Effect, Itemized, covered, is_chain, itemize }
 import ./money { Amount }
 import ./problem { can_settle }
-import ./reopening { Reopening, Signed, reopen }
+import ./reopening { Payment, Reopening, Signed, carried_cents, reopen }
 import ./replay { is_replay, none_refused, refusal_after, replayed_bill, replayed_performance }
 import ./running { is_outcome_after }
 import ./settlement {
@@ -251,6 +251,11 @@ pub proof fn the_order_of_the_books_changes_nothing(deal: Deal, one: Books, othe
   prove allowed_cents(deal, one.bills.values()) == allowed_cents(deal, other.bills.values())
 }
 
+// A later reopening moves no money, and carries forward just what the first one did.
+pub spec fn moves_no_more_money(first: Payment, again: Payment) -> Bool {
+  again == if first is :venue_owes(_) | :company_owes(_) { first } else { :nothing }
+}
+
 // What a reopening gives to be signed opens with its own deal, and moves no more money.
 pub proof fn what_was_signed_opens_with_its_own_deal(
   deal: Deal,
@@ -259,9 +264,10 @@ pub proof fn what_was_signed_opens_with_its_own_deal(
 ) {
   require reopen(deal, signed, corrections) succeeds
 
-  spec paid = reopen(deal, signed, corrections).to_sign
+  spec first = reopen(deal, signed, corrections)
 
-  claim reopen(deal, paid, []) returns again and again.payment == :nothing
+  claim reopen(deal, first.to_sign, []) returns again
+    and moves_no_more_money(first.payment, again.payment)
 }
 
 // So does a settlement that holds no deal and was paid in full, which is what older signed files
@@ -281,14 +287,16 @@ pub proof fn the_same_corrections_are_never_paid_twice(
 ) {
   require reopen(deal, signed, corrections) succeeds
 
-  spec paid = reopen(deal, signed, corrections).to_sign
+  spec first = reopen(deal, signed, corrections)
+  spec paid = first.to_sign
 
   require reopen(deal, paid, corrections) succeeds
 
   spec again = reopen(deal, paid, corrections)
 
   claim again.to_sign.books == paid.books
-  claim again.payment == :nothing and again.venue.change == 0
+  claim moves_no_more_money(first.payment, again.payment)
+  claim again.venue.change.units == -carried_cents(first.payment)
 
   prove every name: Text {
     again.to_sign.books.performances.get(name) == paid.books.performances.get(name)

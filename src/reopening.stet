@@ -9,7 +9,7 @@ import ./books { Books }
 import ./corrections { Correction, Draft, Refusal, adds_no_respelling, keeps_bills, says_something }
 import ./deal { Deal, Term, first_difference }
 import ./expenses { billed_cents }
-import ./money { Usd, dollars, max_amount }
+import ./money { Amount, Usd, dollars, max_amount }
 import ./problem { Problem, can_settle, has_problem }
 import ./replay { is_first_refused, is_replay, none_refused, replayed_bill_names }
 import ./settlement {
@@ -26,8 +26,14 @@ pub Signed is Json { null_is_none = false }
 // One party's supplemental settlement. `change` is `revised` less `signed`.
 pub data Supplement { signed: Usd, revised: Usd, change: Usd }
 
-// The money that has to change hands now. Its amount is always above zero.
-pub type Payment = nothing | venue_pays(Usd) | company_repays(Usd)
+// The money that has to change hands now, or else the balance that a party owes, which is carried
+// forward. Its amount is always above zero.
+pub type Payment =
+  | nothing
+  | venue_pays(Usd)
+  | company_repays(Usd)
+  | venue_owes(Usd)
+  | company_owes(Usd)
 
 // Other modules can't change its fields, so its figures stay with the deal that they came from.
 pub type Reopening {
@@ -73,9 +79,18 @@ pub ReopenError is Shown {
 // What the company has in the end, in cents.
 pub spec fn received_cents(signed: Signed, payment: Payment) -> Int {
   match payment {
-    :nothing => signed.paid_to_company.units
+    :nothing | :venue_owes(_) | :company_owes(_) => signed.paid_to_company.units
     :venue_pays(amount) => signed.paid_to_company.units + amount.units
     :company_repays(amount) => signed.paid_to_company.units - amount.units
+  }
+}
+
+// The balance that's carried forward, in cents. It's negative if the company owes it.
+pub spec fn carried_cents(payment: Payment) -> Int {
+  match payment {
+    :nothing | :venue_pays(_) | :company_repays(_) => 0
+    :venue_owes(amount) => amount.units
+    :company_owes(amount) => -amount.units
   }
 }
 
@@ -148,12 +163,14 @@ pub fn reopen(deal: Deal, signed: Signed, corrections: [Correction]) -> Reopenin
       and has_problem(deal, corrected(signed.books, corrections), reason)
   }
 
-  // The company ends up with exactly its revised payout, and that covers the guarantee.
+  // The company ends up with exactly its revised payout, but for what's carried forward. The money
+  // that it really has covers the guarantee, and is what the next reopening starts from.
   claim if succeeds {
     received = received_cents(signed, result.payment)
-    received == payout_cents(deal, result.to_sign.books)
+    payout = payout_cents(deal, result.to_sign.books)
+    received + carried_cents(result.payment) == payout
       and received >= guarantee_cents(deal, result.to_sign.books)
-      and received == result.company.revised.units
+      and payout == result.company.revised.units
       and received == result.to_sign.paid_to_company.units
   }
 
@@ -170,7 +187,11 @@ pub fn reopen(deal: Deal, signed: Signed, corrections: [Correction]) -> Reopenin
   }
 
   // Who pays is never left to the sign of the amount.
-  claim if succeeds and result.payment is :venue_pays(amount) | :company_repays(amount) {
+  claim if succeeds
+      and result.payment is :venue_pays(amount)
+        | :company_repays(amount)
+        | :venue_owes(amount)
+        | :company_owes(amount) {
     amount > 0
   }
 
@@ -208,8 +229,10 @@ pub fn reopen(deal: Deal, signed: Signed, corrections: [Correction]) -> Reopenin
   company = supplement(signed.paid_to_company, after.company)
   venue = supplement(before.venue + underpaid_at_signing, after.venue)
 
-  to_sign = Signed { paid_to_company: after.company, books, deal }
-  payment = payment_for(signed.paid_to_company, after.company)
+  payment = payment_for(signed.paid_to_company, after, deal.minimum_payment)
+  is_carried = payment is :venue_owes(_) | :company_owes(_)
+  paid_to_company = if is_carried { signed.paid_to_company } else { after.company }
+  to_sign = Signed { paid_to_company, books, deal }
   Reopening { payment, company, venue, underpaid_at_signing, before, after, to_sign }
 }
 
@@ -249,8 +272,14 @@ fn supplement(signed: Position, revised: Position) -> Supplement {
   Supplement { signed, revised, change: revised - signed }
 }
 
-fn payment_for(paid: Payout, owed: Payout) -> Payment {
-  if owed > paid { return :venue_pays(owed - paid) }
-  if owed < paid { return :company_repays(paid - owed) }
-  :nothing
+fn payment_for(paid: Payout, revised: Settlement, minimum: Amount) -> Payment {
+  balance = revised.company - paid
+  if balance == 0 { return :nothing }
+
+  // A balance that's carried forward may never be paid, so the guarantee can't wait for it.
+  if -minimum < balance < minimum and paid >= revised.guarantee {
+    return if balance > 0 { :venue_owes(balance) } else { :company_owes(-balance) }
+  }
+
+  if balance > 0 { :venue_pays(balance) } else { :company_repays(-balance) }
 }

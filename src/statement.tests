@@ -31,6 +31,15 @@ test "an underpayment has a line of its own, and is paid" {
   expect lines.last() == "Harbor Arts Center pays Lantern Players 0.01."
 }
 
+test "a balance that's carried forward names the party that owes it first" {
+  deal = Deal { ..sample_deal(), minimum_payment: 2_500 }
+  reason = "which is carried forward, as the minimum payment is 2,500.00."
+  expect lines_after_paying(deal, 37_250).last()
+    == "Lantern Players owes Harbor Arts Center 1,250.00, {reason}"
+  expect lines_after_paying(deal, 35_999.99).last()
+    == "Harbor Arts Center owes Lantern Players 0.01, {reason}"
+}
+
 test "a statement has the names and the terms of the deal that was reopened" {
   reopened = reopen(sample_deal(), Signed { paid_to_company: 36_000, books: sample_books() }, [])
   printed = statement(reopened)
