@@ -53,3 +53,13 @@ assert reopen("statement").endswith(f"Company repays Venue {50 * COUNT:,}.00.\n"
 save("next", reopened["to_sign"])
 save("none", [])
 assert json.loads(reopen("json", "next", "none"))["payment"] == "nothing"
+
+# With a minimum that's above the repayment, it's carried forward, and then carried again.
+with open("deal") as file:
+    deal = json.load(file)
+save("deal", {**deal, "minimum_payment": 50 * COUNT + 1})
+carried = json.loads(reopen("json"))
+assert carried["payment"] == {"company_owes": 50 * COUNT}
+assert carried["to_sign"]["paid_to_company"] == 450 * COUNT
+save("next", carried["to_sign"])
+assert json.loads(reopen("json", "next", "none"))["payment"] == carried["payment"]
