@@ -17,61 +17,17 @@ pub data Deal {
   expense_deadline: time.Date,  // the last day on which a bill is on time
   expenses: Map<Text, Category>,
   bonuses: List<Bonus> = [],
-  minimum_payment: Amount = 0,  // a smaller balance is carried forward
-}
-
-pub Deal is Json
-
-// A deal as it's read and written, which leaves out a minimum of 0. `omits_defaults` would leave
-// out an empty list of bonuses too.
-pub data WrittenDeal {
-  show: Text,
-  company: Text,
-  venue: Text,
-  performances: PerformanceCount,
-  guarantee: Amount,
-  share: Percent,
-  cancellation: CancellationTerms,
-  expense_deadline: time.Date,
-  expenses: Map<Text, Category>,
-  bonuses: List<Bonus> = [],
+  // A smaller balance is carried forward. None equals 0, and is left out of the JSON.
   minimum_payment: Amount? = none,
 }
 
-pub WrittenDeal is Json { null_is_none = false }
+pub Deal is Json { null_is_none = false }
 
-pub Deal is StandIn {
-  fn stand_in(self) -> WrittenDeal {
-    WrittenDeal {
-      show: @show,
-      company: @company,
-      venue: @venue,
-      performances: @performances,
-      guarantee: @guarantee,
-      share: @share,
-      cancellation: @cancellation,
-      expense_deadline: @expense_deadline,
-      expenses: @expenses,
-      bonuses: @bonuses,
-      minimum_payment: if @minimum_payment > 0 { @minimum_payment } else { none },
-    }
-  }
+pub fn Deal.minimum(self) -> Amount { @minimum_payment else 0 }
 
-  fn from_stand_in(take written: WrittenDeal) -> Deal? {
-    Deal {
-      show: take written.show,
-      company: take written.company,
-      venue: take written.venue,
-      performances: written.performances,
-      guarantee: written.guarantee,
-      share: written.share,
-      cancellation: written.cancellation,
-      expense_deadline: written.expense_deadline,
-      expenses: take written.expenses,
-      bonuses: take written.bonuses,
-      minimum_payment: written.minimum_payment else 0,
-    }
-  }
+// The deal as it's compared and signed, where a minimum of 0 is no minimum.
+pub spec fn normalized(deal: Deal) -> Deal {
+  if deal.minimum_payment == 0 { Deal { ..deal, minimum_payment: none } } else { deal }
 }
 
 pub type PerformanceCount = Int where it >= 1
@@ -117,7 +73,7 @@ pub type Term =
 
 pub fn first_difference(one: Deal, other: Deal) -> Term? {
   // A field that's added to Deal can't be forgotten here.
-  claim (result is none) == (one == other)
+  claim (result is none) == (normalized(one) == normalized(other))
 
   if one.show != other.show { return :show }
   if one.company != other.company { return :company }
@@ -129,6 +85,6 @@ pub fn first_difference(one: Deal, other: Deal) -> Term? {
   if one.expense_deadline != other.expense_deadline { return :expense_deadline }
   if one.expenses != other.expenses { return :expenses }
   if one.bonuses != other.bonuses { return :bonuses }
-  if one.minimum_payment != other.minimum_payment { return :minimum_payment }
+  if one.minimum() != other.minimum() { return :minimum_payment }
   none
 }

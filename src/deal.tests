@@ -4,11 +4,17 @@ test "a deal that's written as JSON reads back, with its caps and its uncapped c
   expect json.decode_strict<Deal>(json.encode(sample_deal())) == sample_deal()
 }
 
-test "a minimum is written last, and only if it's above 0, but no bonuses are still written" {
+test "a minimum is written last, and only if there is one, but no bonuses are still written" {
   deal = Deal { ..sample_deal(), bonuses: [] }
   expect json.encode(deal).ends_with(`,"bonuses":[]}`)
   expect json.encode(Deal { ..deal, minimum_payment: 0.01 })
     .ends_with(`,"bonuses":[],"minimum_payment":0.01}`)
+}
+
+test "a minimum of 0 doesn't differ from none" {
+  zero = Deal { ..sample_deal(), minimum_payment: 0 }
+  expect first_difference(zero, sample_deal()) is none
+  expect first_difference(sample_deal(), zero) is none
 }
 
 test "the first field that differs is named, for every set of fields" {

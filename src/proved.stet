@@ -239,6 +239,7 @@ pub proof fn the_order_of_the_books_changes_nothing(deal: Deal, one: Books, othe
   require one == other
 
   claim payout_cents(deal, one) == payout_cents(deal, other)
+  claim guarantee_cents(deal, one) == guarantee_cents(deal, other)
   claim takings_cents(one) == takings_cents(other)
   claim billed_cents(one.bills.values()) == billed_cents(other.bills.values())
 

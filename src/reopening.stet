@@ -7,7 +7,7 @@ must not panic
 import json { Json }
 import ./books { Books }
 import ./corrections { Correction, Draft, Refusal, adds_no_respelling, keeps_bills, says_something }
-import ./deal { Deal, Term, first_difference }
+import ./deal { Deal, Term, first_difference, normalized }
 import ./expenses { billed_cents }
 import ./money { Amount, Usd, dollars, max_amount }
 import ./problem { Problem, can_settle, has_problem }
@@ -97,7 +97,7 @@ pub spec fn carried_cents(payment: Payment) -> Int {
 // The settlement holds this deal, or else it holds none and this one pays just what was paid.
 pub spec fn was_signed_under(deal: Deal, signed: Signed) -> Bool {
   agreed = signed.deal else return signed.paid_to_company.units == payout_cents(deal, signed.books)
-  agreed == deal
+  normalized(agreed) == normalized(deal)
 }
 
 // Applies the corrections in order, and settles the whole run again. Either all of them are applied
@@ -114,12 +114,12 @@ pub fn reopen(deal: Deal, signed: Signed, corrections: [Correction]) -> Reopenin
   claim if succeeds {
     identical(result.to_sign.books, corrected(signed.books, corrections))
       and result.to_sign.deal is some(kept)
-      and identical(kept, deal)
+      and identical(kept, normalized(deal))
   }
 
   // Nothing is settled under a deal that isn't the signed one. If none was signed, only the
   // corrections can move money.
-  claim if succeeds and signed.deal is some(agreed) { agreed == deal }
+  claim if succeeds and signed.deal is some(agreed) { normalized(agreed) == normalized(deal) }
   claim if succeeds and signed.deal is none {
     signed.paid_to_company.units == payout_cents(deal, signed.books)
   }
@@ -129,7 +129,10 @@ pub fn reopen(deal: Deal, signed: Signed, corrections: [Correction]) -> Reopenin
     fails :different_deal(named) and named == term
   }
 
-  claim if fails :different_deal(_) { signed.deal is some(agreed) and agreed != deal }
+  claim if fails :different_deal(_) {
+    signed.deal is some(agreed) and normalized(agreed) != normalized(deal)
+  }
+
   claim (fails :unconfirmed_deal(_, _))
     == (signed.deal is none
       and can_settle(deal, signed.books)
@@ -229,10 +232,13 @@ pub fn reopen(deal: Deal, signed: Signed, corrections: [Correction]) -> Reopenin
   company = supplement(signed.paid_to_company, after.company)
   venue = supplement(before.venue + underpaid_at_signing, after.venue)
 
-  payment = payment_for(signed.paid_to_company, after, deal.minimum_payment)
+  payment = payment_for(signed.paid_to_company, after, deal.minimum())
   is_carried = payment is :venue_owes(_) | :company_owes(_)
   paid_to_company = if is_carried { signed.paid_to_company } else { after.company }
-  to_sign = Signed { paid_to_company, books, deal }
+
+  // A minimum of 0 isn't printed.
+  minimum_payment = if deal.minimum() > 0 { deal.minimum_payment } else { none }
+  to_sign = Signed { paid_to_company, books, deal: Deal { ..deal, minimum_payment } }
   Reopening { payment, company, venue, underpaid_at_signing, before, after, to_sign }
 }
 

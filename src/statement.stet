@@ -216,9 +216,8 @@ fn payment_sentence(deal: Deal, payment: Payment) -> Text {
     :nothing => "No payment is due between {deal.venue} and {deal.company}."
     :venue_pays(amount) => "{deal.venue} pays {deal.company} {dollars(amount)}."
     :company_repays(amount) => "{deal.company} repays {deal.venue} {dollars(amount)}."
-    :venue_owes(amount) => carried_sentence(deal.venue, deal.company, amount, deal.minimum_payment)
-    :company_owes(amount) =>
-      carried_sentence(deal.company, deal.venue, amount, deal.minimum_payment)
+    :venue_owes(amount) => carried_sentence(deal.venue, deal.company, amount, deal.minimum())
+    :company_owes(amount) => carried_sentence(deal.company, deal.venue, amount, deal.minimum())
   }
 }
 
