@@ -25,6 +25,8 @@ pub Deal is Json { null_is_none = false }
 
 pub fn Deal.minimum(self) -> Amount { @minimum_payment else 0 }
 
+pub spec fn minimum_cents(deal: Deal) -> Int { deal.minimum_payment?.units else 0 }
+
 // The deal as it's compared and signed, where a minimum of 0 is no minimum.
 pub spec fn normalized(deal: Deal) -> Deal {
   if deal.minimum_payment == 0 { Deal { ..deal, minimum_payment: none } } else { deal }

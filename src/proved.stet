@@ -8,13 +8,13 @@ part bill_lemmas, repeat_lemmas, step_lemmas
 
 import ./books { Bill, Books }
 import ./corrections { Correction, NewBill, as_bill, names_bill }
-import ./deal { Deal }
+import ./deal { Deal, minimum_cents }
 import ./expenses { allowed_cents, billed_cents, on_time_cents, within_cap }
 import ./guarantee { kept_parts }
 import ./itemized { Effect, Itemized, covered, is_chain, itemize }
 import ./money { Amount }
 import ./problem { can_settle }
-import ./reopening { Payment, Reopening, Signed, carried_cents, reopen }
+import ./reopening { Payment, Reopening, Signed, carried_cents, received_cents, reopen }
 import ./replay { is_replay, none_refused, refusal_after, replayed_bill, replayed_performance }
 import ./running { is_outcome_after }
 import ./settlement {
@@ -250,6 +250,59 @@ pub proof fn the_order_of_the_books_changes_nothing(deal: Deal, one: Books, othe
   }
 
   prove allowed_cents(deal, one.bills.values()) == allowed_cents(deal, other.bills.values())
+}
+
+// Neither party is ever left short by as much as the minimum. `signed` is any settlement at all, so
+// balances can't pile up, however many reopenings came before.
+pub proof fn nobody_is_left_short_by_the_minimum(
+  deal: Deal,
+  signed: Signed,
+  corrections: [Correction],
+) {
+  require reopen(deal, signed, corrections) succeeds
+
+  spec reopened = reopen(deal, signed, corrections)
+  spec short = payout_cents(deal, reopened.to_sign.books) - received_cents(signed, reopened.payment)
+
+  claim short == carried_cents(reopened.payment)
+  claim short == 0 or short.abs() < minimum_cents(deal)
+}
+
+// Nobody makes a transfer that's under the minimum, except to make up the guarantee.
+pub proof fn only_the_guarantee_forces_a_small_payment(
+  deal: Deal,
+  signed: Signed,
+  corrections: [Correction],
+) {
+  require reopen(deal, signed, corrections) succeeds
+
+  spec reopened = reopen(deal, signed, corrections)
+
+  claim if reopened.payment is :company_repays(amount) { amount.units >= minimum_cents(deal) }
+  claim if reopened.payment is :venue_pays(amount) and amount.units < minimum_cents(deal) {
+    signed.paid_to_company.units < guarantee_cents(deal, reopened.to_sign.books)
+  }
+}
+
+// The next reopening shows what was carried forward, and counts it once toward its own balance.
+pub proof fn a_carried_balance_is_never_lost(
+  deal: Deal,
+  signed: Signed,
+  corrections: [Correction],
+  later: [Correction],
+) {
+  require reopen(deal, signed, corrections) succeeds
+
+  spec first = reopen(deal, signed, corrections)
+
+  require reopen(deal, first.to_sign, later) succeeds
+
+  spec next = reopen(deal, first.to_sign, later)
+  spec moved = received_cents(first.to_sign, next.payment) - first.to_sign.paid_to_company.units
+
+  claim next.underpaid_at_signing.units == carried_cents(first.payment)
+  claim moved + carried_cents(next.payment)
+    == carried_cents(first.payment) + next.company.revised.units - first.company.revised.units
 }
 
 // A later reopening moves no money, and carries forward just what the first one did.

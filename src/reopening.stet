@@ -7,7 +7,7 @@ must not panic
 import json { Json }
 import ./books { Books }
 import ./corrections { Correction, Draft, Refusal, adds_no_respelling, keeps_bills, says_something }
-import ./deal { Deal, Term, first_difference, normalized }
+import ./deal { Deal, Term, first_difference, minimum_cents, normalized }
 import ./expenses { billed_cents }
 import ./money { Amount, Usd, dollars, max_amount }
 import ./problem { Problem, can_settle, has_problem }
@@ -175,6 +175,16 @@ pub fn reopen(deal: Deal, signed: Signed, corrections: [Correction]) -> Reopenin
       and received >= guarantee_cents(deal, result.to_sign.books)
       and payout == result.company.revised.units
       and received == result.to_sign.paid_to_company.units
+  }
+
+  // A balance is carried forward, whole, just when it's under the minimum and the company already
+  // has its guarantee. Any other is paid whole.
+  claim if succeeds {
+    paid = signed.paid_to_company.units
+    balance = payout_cents(deal, result.to_sign.books) - paid
+    waits =
+      balance.abs() < minimum_cents(deal) and paid >= guarantee_cents(deal, result.to_sign.books)
+    carried_cents(result.payment) == if waits { balance } else { 0 }
   }
 
   // Both parties and the bills account for the takings, before and after.
