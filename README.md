@@ -58,6 +58,24 @@ numbered row with figures: `first` and `last` (the corrections that it covers, f
 - **The company** gets the greater of those two, plus every bonus whose threshold the attendance at
   played performances reaches. **The venue** pays the bills and keeps the rest, which may be a loss.
 
+### The minimum payment
+
+The **balance** is the revised payout less what the company has been paid. If the deal has a
+`"minimum_payment"`, a balance of that size or more is paid whole. A smaller one that isn't zero is
+carried forward, whichever party owes it, and no money moves:
+
+- The statement ends as in `Lantern Players owes Harbor Arts Center 4.20, which is carried forward,
+  as the minimum payment is 25.00.`
+- In the JSON, `"payment"` is `{"company_owes": 4.20}` or `{"venue_owes": 4.20}`.
+- `--print signed`, and `to_sign`, have the corrected books, but `paid_to_company` stays as it was.
+- Every other figure and table is as it would be with no minimum, the revised payout included.
+
+The next reopening shows that balance as underpaid or overpaid at signing, and counts it toward its
+own. If no later reopening takes the balance to the minimum, it's never paid.
+
+**The guarantee never waits.** If the company has been paid less than its surviving guarantee, the
+venue pays the whole balance, however small it is.
+
 [NOTES.md](NOTES.md) lists the choices that the spec left open.
 
 ## The files
@@ -65,8 +83,9 @@ numbered row with figures: `first` and `last` (the corrections that it covers, f
 [example/](example) has one of each. Amounts have at most two decimals, and so do percentages.
 A field that isn't known is refused, and so is `null` for anything but `cap` and `canceled`.
 
-- **The deal** needs every field but `bonuses`. `performances` is how many were scheduled. Every
-  category needs a `cap`, and `"cap": null` is no cap.
+- **The deal** needs every field but `bonuses` and `minimum_payment`. `performances` is how many
+  were scheduled. Every category needs a `cap`, and `"cap": null` is no cap. A printed deal has its
+  `minimum_payment` last, and only if it's above 0.
 - **The signed settlement** has all that the company has been paid so far, every scheduled
   performance and every bill, each under a name of your choice. `refunds` and `canceled` are optional.
   It may also hold `"deal"`, a whole deal in the deal file's form. `--print signed`, and `to_sign`
@@ -90,9 +109,11 @@ and a signed file may have both "fees" and "Fees".
 
 - If the signed settlement holds a deal, the one that's given has to equal it. Otherwise it's
   refused before the books are looked at, with the first field that differs, in the order of
-  [the example's](example/deal.json). Values are compared: 70 equals 70.00, the categories may be in
-  any order, the bonuses may not, and no `bonuses` equals an empty list.
-- If the deals match, a wrong `paid_to_company` is made good. To amend a deal, change it in both files.
+  [the example's](example/deal.json) and then `minimum_payment`. Values are compared: 70 equals
+  70.00, the categories may be in any order, the bonuses may not, no `bonuses` equals an empty list,
+  and no `minimum_payment` equals 0.
+- If the deals match, a wrong `paid_to_company` counts toward the balance. To amend a deal, or to
+  agree on a minimum later, change it in both files.
 - If the signed settlement holds no deal, `paid_to_company` has to be exactly what the given deal
   pays on the signed books. If it isn't, and the deal is the right one, add it to the signed file.
 
@@ -106,10 +127,13 @@ import its modules by path, as [example/demo.stet](example/demo.stet) does. In a
 | Call | Returns |
 |-|-|
 | `settlement.settle(deal, books)` | A `Settlement`, as on closing night |
-| `reopening.reopen(deal, signed, corrections)` | A `Reopening`: each party's supplement, the payment that's due, the settlements before and after, and what to sign |
+| `reopening.reopen(deal, signed, corrections)` | A `Reopening`: each party's supplement, the payment that's due or the balance that's carried forward, the settlements before and after, and what to sign |
 | `statement.statement(reopened)` | The statement, as text, under the deal that was reopened |
 | `itemized.itemize(deal, signed, corrections)` | An `Itemized`: the same `Reopening`, each bill's parts, and what each correction says and does. Its `items()` are the JSON's `"itemized"` |
 | `statement.itemized_statement(itemized)` | The statement with the three tables, as text |
+
+A `Deal`'s `minimum_payment` is optional, and `minimum()` gives 0 for none. `==` tells none from 0, so
+compare deals with `deal.first_difference`, as `reopen` does.
 
 Only `itemize` builds an `Itemized`. A caller can't change one or decode one from JSON, so its
 figures and text are always those of its own deal and corrections.
@@ -121,8 +145,9 @@ figures and text are always those of its own deal and corrections.
 The numbers are those of the rules in [NOTES.md](NOTES.md). Each holds for every deal and set of
 books that the library accepts.
 
-1. The payout is never less than the surviving guarantee. If the deal keeps 100% for the venue's
-   faults and nothing else was canceled, it's at least the whole guarantee.
+1. The payout is never less than the surviving guarantee, and nor is the money that the company has
+   after the payment, whatever the minimum. If the deal keeps 100% for the venue's faults and nothing
+   else was canceled, the payout is at least the whole guarantee.
 2. The payout is exactly the one that's described above, for the corrected books, in whatever order
    those list their performances and bills.
 3. A `new_bill` that's late, or whose cap the other bills fill, leaves the payment and the company's
@@ -133,19 +158,20 @@ books that the library accepts.
    part that's on time and fits under the cap.
 4. The company's payout, the venue's share and all the bills add up to the takings to the cent, both
    as signed and as revised.
-5. What the company was paid and the supplemental payment add up to the revised payout, and a
-   payment's amount is above zero. With no corrections, a settlement that was right moves no money.
-   If the same corrections are entered again on the newly signed settlement, they're refused or
-   move no money.
+5. What the company was paid, the supplemental payment and the balance carried forward add up to the
+   revised payout, and an amount that's paid or carried is above zero. With no corrections, a
+   settlement that was right moves no money. If the same corrections are entered again on the newly
+   signed settlement, they're refused, or they move no money and carry the same balance.
 6. Every correction is applied in its turn, sets each figure that it gives, and changes nothing
    else. It's refused exactly when it names a performance or a bill that isn't there, gives no
    figure, adds a bill under a spelling of a name that's taken, or raises a bill, and the first such
    correction is the one reported. No bill is dropped, raised, or given another date or category.
 7. If the signed settlement holds a deal, any other deal is refused, whatever the books say. If it
    holds none, the reopening goes ahead only if the given deal pays exactly what was paid.
-8. What a reopening gives to be signed holds the deal that was given, opens with it, and with no
-   corrections moves no money. A settlement that was paid in full and holds no deal, as older signed
-   files are, opens and moves no money too. Reading the printed file back is only tested.
+8. What a reopening gives to be signed holds the deal that was given, less a minimum of 0. It opens
+   with that deal, and with no corrections moves no money and carries the same balance. A settlement
+   that was paid in full and holds no deal, as older signed files are, opens and moves no money too.
+   Reading the printed file back is only tested.
 9. No bill that the corrections add is a spelling of any other in the books. Which names count as
    spellings of each other is only tested.
 10. The signed totals, any mistake at signing and the corrections' steps add up to the revised
@@ -161,6 +187,11 @@ books that the library accepts.
 
 These are proved too:
 
+- Rule 14: a balance that's carried forward is under the minimum, however many reopenings there have
+  been. It's carried, whole, just when it's under the minimum and the company has been paid its
+  surviving guarantee, and is otherwise paid whole. `paid_to_company` in what's to be signed counts
+  only money that moved. The next reopening finds the carried balance underpaid or overpaid at
+  signing, and counts it once toward its own.
 - Every figure in a `Reopening` follows from the deal, the books and what was paid. That includes
   the settlements before and after, the amount underpaid at signing, and each category's allowed,
   over-cap and late parts, which add up to the totals.
