@@ -140,90 +140,96 @@ figures and text are always those of its own deal and corrections.
 
 ## What's proved, and what's only tested
 
+The proofs are about the library's answers, for every deal and set of books that it accepts. Reading
+the three files and writing the statement, including its last sentence on who pays, are only tested.
+
 ### Proved
 
-The numbers are those of the rules in [NOTES.md](NOTES.md). Each holds for every deal and set of
-books that the library accepts.
+The numbers are those of the rules in [NOTES.md](NOTES.md).
 
 1. The payout is never less than the surviving guarantee, and nor is the money that the company has
    after the payment, whatever the minimum. If the deal keeps 100% for the venue's faults and nothing
    else was canceled, the payout is at least the whole guarantee.
-2. The payout is exactly the one that's described above, for the corrected books, in whatever order
-   those list their performances and bills.
-3. A `new_bill` that's late, or whose cap the other bills fill, leaves the payment and the company's
-   supplement as they'd be without it, and costs the venue its whole amount. If one fills its cap
-   and runs over, the company gets what it would if the bill had stopped at the cap, and the venue
-   bears the rest. Both hold wherever the bill is among the corrections, and at its final amount if
-   a later one reduces it. No bill in the books raises the payout, or lowers it by more than the
-   part that's on time and fits under the cap.
+2. The payout is exactly the one in [How a run is settled](#how-a-run-is-settled), for the corrected
+   books, in whatever order those list their performances and bills.
+3. The venue alone bears a new bill that's late, or whose cap the other bills fill: the payment and
+   the company's payout are as they'd be without it. If a new bill runs over its cap, the company
+   gets what it would if the bill had stopped at the cap. Both hold wherever the bill is among the
+   corrections, and at its final amount if it's then reduced. No bill raises the payout, or lowers
+   it by more than the part that's on time and fits under the cap.
 4. The company's payout, the venue's share and all the bills add up to the takings to the cent, both
    as signed and as revised.
-5. What the company was paid, the supplemental payment and the balance carried forward add up to the
-   revised payout, and an amount that's paid or carried is above zero. With no corrections, a
-   settlement that was right moves no money. If the same corrections are entered again on the newly
-   signed settlement, they're refused, or they move no money and carry the same balance.
+5. What the company was paid, the payment and the balance carried forward add up to the revised
+   payout. An amount that's paid or carried is above zero. With no corrections, a settlement that was
+   right moves no money. Corrections that are entered again, on the signed settlement that they just
+   produced, are refused or move no money.
 6. Every correction is applied in its turn, sets each figure that it gives, and changes nothing
    else. It's refused exactly when it names a performance or a bill that isn't there, gives no
-   figure, adds a bill under a spelling of a name that's taken, or raises a bill, and the first such
-   correction is the one reported. No bill is dropped, raised, or given another date or category.
+   figure, adds a bill whose name is taken, or raises a bill. The first such correction is the one
+   reported. No bill is dropped, raised, or given another date or category.
 7. If the signed settlement holds a deal, any other deal is refused, whatever the books say. If it
    holds none, the reopening goes ahead only if the given deal pays exactly what was paid.
-8. What a reopening gives to be signed holds the deal that was given, less a minimum of 0. It opens
-   with that deal, and with no corrections moves no money and carries the same balance. A settlement
-   that was paid in full and holds no deal, as older signed files are, opens and moves no money too.
-   Reading the printed file back is only tested.
-9. No bill that the corrections add is a spelling of any other in the books. Which names count as
-   spellings of each other is only tested.
-10. The signed totals, any mistake at signing and the corrections' steps add up to the revised
-    takings, bills, payout and venue's share. Up to any step, they add up to what a reopening with
-    only the corrections so far gives, and the step has that reopening's basis and totals. Every
-    correction is in exactly one step, and goes without figures of its own just when a reopening
-    that stopped there would be refused. Putting these figures in the table is only tested.
-11. Each bill is listed once, by date, and gets what those above it left of its cap. Its parts add up
-    to its amount, and a category's bills add up to its allowed, above-cap and late expenses. The
-    order of bills with the same date is only tested.
-12. `itemize` gives the same `Reopening` as `reopen`, or the same refusal. It always ends, and never
-    overflows or panics.
+8. The settlement that a reopening gives to be signed holds its deal, and can be reopened under it.
+   With no corrections, that moves no money and carries the same balance. An older settlement that
+   holds no deal, and was paid in full, can also be reopened with no money moving.
+9. No new bill has a name that counts as the same as another bill's. Which names count as the same
+   is only tested.
+10. When itemizing, the signed totals, anything underpaid or overpaid at signing, and the
+    corrections' rows add up to the revised totals. At each row with figures, the running totals and
+    the basis are those of a reopening that stopped there. A correction has no figures exactly when
+    such a reopening would be refused, and the next row with figures then counts it.
+11. When itemizing, each bill is listed once, by date, and one that's on time gets what those above
+    it left of its cap. Its parts add up to its amount, and a category's bills add up to its allowed,
+    above-cap and late expenses.
+12. Itemizing never changes the reopening, or a refusal.
+13. The figures of rules 10 and 11 are those of the reopening's own deal and corrections. That the
+    text matches them is only tested.
+14. A balance that's carried forward is under the minimum, however many reopenings there have been.
+    It's carried exactly when it's under the minimum and the company has been paid its surviving
+    guarantee, and is otherwise paid whole. It isn't recorded as paid, and the next reopening counts
+    it once.
 
 These are proved too:
 
-- Rule 14: a balance that's carried forward is under the minimum, however many reopenings there have
-  been. It's carried, whole, just when it's under the minimum and the company has been paid its
-  surviving guarantee, and is otherwise paid whole. `paid_to_company` in what's to be signed counts
-  only money that moved. The next reopening finds the carried balance underpaid or overpaid at
-  signing, and counts it once toward its own.
-- Every figure in a `Reopening` follows from the deal, the books and what was paid. That includes
-  the settlements before and after, the amount underpaid at signing, and each category's allowed,
-  over-cap and late parts, which add up to the totals.
-- `settle` refuses only books that list the wrong number of performances, refund more than a
-  performance sold, have a bill in an unknown category or have totals too large to work with, and
-  the problem that it reports is really there. `reopen` refuses only such books, signed or
-  corrected, and the deals and corrections above. Both always end, and never overflow or panic.
-- The JSON text that the command makes from a `Reopening` or a `Signed` stands for that value. With
+- Every figure in a reopening follows from the deal, the books and what was paid. That includes the
+  settlements before and after, the amount underpaid at signing, and each category's allowed,
+  above-cap and late parts, which add up to the totals.
+- Nothing is refused without cause. Apart from rules 6 and 7, the only causes are signed or corrected
+  books that list the wrong number of performances, refund more than a performance sold, or have a
+  bill in an unknown category, and totals that are too large. The problem that's reported is really
+  there.
+- `settle`, `reopen` and `itemize` always end, and never overflow or panic.
+- Writing a reopening or a signed settlement as JSON loses and changes no figure. With
   `--print json --itemize`, that's only tested.
 
 ### Where the proofs stop
 
 The proofs take the deal, the signed settlement and the corrections as they're given. Each of these
-goes unnoticed, and can make a wrong payment:
+can be accepted, and make a wrong payment:
 
 - A wrong deal that pays the same amount on the signed books, if the signed file has no `"deal"`.
+- A wrong `paid_to_company`, if the signed file has a `"deal"`. It shows as underpaid or overpaid at
+  signing, just as a carried balance does. `--print signed` assumes that the payment is made.
 - One invoice under two names that differ in more than the capitals A to Z and spaces at either end.
 - An out-of-date signed file. Run on the old file after its supplement was paid, the command asks
   for that payment again.
+- Out-of-date corrections. If a later reopening changed the same takings or cancellation, they put
+  the old figure back.
+
+A caller of the library can also decode a `Reopening` from JSON. It has to hold a deal, but its
+figures aren't checked. If they were edited, `statement` prints them as they are, or panics on a
+category that the deal lacks or on figures that overflow.
 
 ### Only tested
 
-- The statement's text, itemized or not, including the corrections' labels. Each line is compared
-  with a slow model in src/model.tests, on generated runs, and its layout with the examples.
+- The statement's text, itemized or not, including the old and new figures in the corrections'
+  labels. Each line is compared with a slow model in src/model.tests, on generated runs, and its
+  layout with the examples.
+- Copying the itemized figures into `items()`, which is the JSON's `"itemized"`.
+- The order of bills with the same date, and so which of them is shown as above its cap.
 - That itemizing takes time about in step with the input, by test/large_itemized.py.
 - Reading the three files, including which fields can be null or left out, that a printed signed
   file reads back, and the JSON's field names.
+- How large an amount or a total may be.
 - Which field is named when two deals differ.
 - The command itself: which output it prints, its messages and its exit codes.
-
-### Checked at run time
-
-Only `reopen` builds a `Reopening`, and a caller can't change its fields. One that's decoded from
-JSON has to hold a deal, but is otherwise taken as it's written. If that JSON was edited, `statement`
-panics on a category that the deal lacks or on figures that overflow, and notices no other mismatch.
