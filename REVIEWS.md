@@ -58,3 +58,58 @@ seen with the example's files, changed as it says.
 10. **The library trusts a `Reopening` that's decoded from JSON.** With `"venue_pays"` edited to
     9400.00, `statement` ends with that sum, under a table that gives 4,400.00. With one of the deal's
     categories renamed, it panics. The command never decodes one.
+
+## 2027-01-08, at 1cacebc
+
+A second review of the same code, which looked where the one above didn't. It found no new bug. The
+bug above is still there, and needs no JSON escape: a bill named `crew` with an invisible direction
+mark (U+200F) after it is reported as `crew\x5cxe2\x5cx80\x5cx8f`.
+
+### What was tried
+
+- Rule 8 across versions: 512 signed files printed by builds of de9171b, 5880ff1, a6f3b91 and
+  80f7836, with odd names and dates. Each opened today with the same books, and moved no money.
+- 32,000 randomly damaged files. Each refusal was one line, with no panic and no output. The 1,550
+  that were accepted gave the same deal and corrected books as Python's reading of them.
+- 2,500 amounts with exponents, long runs of zeros or quotes. None was read as another value.
+- A correction's `type` last, twice, escaped or missing, another type's fields, and a million levels
+  of nesting. Odd options, slow pipes as files, and output that's closed or cut off by a size limit.
+- Awkward orders, with 200,000 entries: categories reversed between the two deals, spellings of one
+  bill's name, falling dates, names that share a long start, and corrections that can't be settled
+  until the last. Each took under 4 s itemized, in step with the input.
+- From another project, writing and reading back each type of correction, and a `Reopening` with a
+  carried balance. Also the 24 given cases, which all pass.
+
+### More gaps for the owner to decide
+
+The numbers go on from the list above. Each was seen with the example's files, changed as it says.
+"The next file" is the one that `--print signed` gives for the example.
+
+11. **Another show's corrections are applied, if the names match.** Nothing ties corrections to a
+    show, and names such as `fri` and `fees` are likely to recur. Take a show with a guarantee of
+    20,000, three nights of 20,000 in sales and 300 people, and the example's other terms and bills.
+    The example's corrections make its company repay 11,899.00, though its signed file holds its deal.
+12. **A dot between thousands is read as a decimal point.** Correcting Friday's sales to `21.000`
+    sets them to 21.00, so the company repays 1,600.00 where 21,000 would pay it 700.00. README.md
+    says that amounts have at most two decimals, but a third is refused only if it isn't 0.
+13. **A percentage that's written as a fraction passes.** With `"venue": 1` for 100% in the deal, the
+    company repays 1,499.00 in place of getting 4,400.00. The statement never prints the cancellation
+    terms. This is one of README.md's wrong deals that pay the same on the signed books.
+14. **An edit to the signed books moves money, if the file holds the deal.** In the next file, change
+    Sunday's cause to `company`. With no corrections, the company repays 5,899.00 as `Overpaid at
+    signing`, and the `Signed` column shows a guarantee and a fee that nobody signed. This gets around
+    the checks on corrections: deleting the bill `crew` too is accepted.
+15. **A payment that was never made is forgotten.** The next file records the 4,400.00 as paid, and
+    reopening it says `No payment is due`, whether or not the money was sent.
+16. **The venue's own fault can cost the company its bonus or share.** On the next file, cancel
+    Saturday with the cause `venue` and refund it in full. The company keeps its guarantee, but repays
+    its 1,000.00 bonus.
+17. **Attendance for a canceled night is accepted, and counts for nothing.** A `takings` correction
+    that gives Sunday 300 people, where `played` was meant, says `No payment is due` in place of paying
+    4,400.00. The plain statement has no sign of it.
+18. **Corrections are counted in two ways.** If the fifth has a negative amount, the refusal says
+    `[4].amount`, with no line or bill's name. If it repeats a bill, it says `correction 5`. The fourth
+    has an amount too, so a manager could change the wrong one.
+19. **A caller of the library can lose a misspelled figure.** Only the command refuses unknown fields.
+    With `json.decode`, a correction that has `"sales"` and `"refund": 400` is applied without the
+    refund. README.md doesn't tell callers to use `json.decode_strict`.
