@@ -2,15 +2,12 @@
 
 ## Open questions about the spec
 
-- **May the minimum payment hold back part of the guarantee?** The ticket carries forward every
-  balance under the minimum, perhaps for good, but SPEC.md says that the company never receives less
-  than its surviving guarantee. They clash when the company has been paid less than that guarantee,
-  and its balance is under the minimum. For now the guarantee wins, and that balance is paid whole.
+None.
 
 ## Rules that must always hold
 
-1. The company never receives less than the guarantee that survives the cancellations, whatever the
-   minimum payment is.
+1. The company never receives less than the guarantee that survives the cancellations. The minimum
+   payment never holds back part of it: a company that's been paid less gets its whole balance.
 2. The company's payout is the greater of that guarantee and its share of takings after allowed
    expenses, plus every attendance bonus that it earned.
 3. An expense that's late or above its cap falls on the venue, and never costs the company a cent.

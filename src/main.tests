@@ -531,6 +531,14 @@ test "a minimum of 0 equals none, and isn't printed" with scenarios {
   })
 }
 
+test "a balance under the minimum is paid whole if it includes part of the guarantee"
+    with scenarios {
+  with_example(() => {
+    write_file("deal", deal_with_minimum("5000"))
+    expect run_command("deal signed corrections") == CommandResult { stdout: example_statement }
+  })
+}
+
 test "one more small bill is carried forward" with scenarios {
   expected = """
     Supplemental settlement: The Tempest
