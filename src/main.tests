@@ -727,3 +727,24 @@ test "one more cent takes a carried balance to the minimum, and it's paid whole"
       == CommandResult { stdout: expected + "\n" }
   })
 }
+
+// What a caller of the library is told about one of the three files, or none if it's accepted.
+fn library_refusal(file: Str, contents: Str) -> Text? {
+  {
+    match file {
+      "deal" => _ = json.decode<Deal>(contents)
+      "signed" => _ = json.decode<Signed>(contents)
+      else => _ = json.decode<List<Correction>>(contents)
+    }
+  } catch e {
+    return "{e}"
+  }
+
+  none
+}
+
+test "a caller of the library is told of a misspelled figure" {
+  misspelled = `[{"type": "takings", "performance": "fri", "sales": 21000, "refund": 400}]`
+  expect library_refusal("corrections", misspelled) is some(explanation)
+    and explanation.ends_with("refund isn't allowed here. Did you mean refunds?")
+}
