@@ -150,7 +150,7 @@ test "any signed settlement reads back as it was printed" (signed: Signed) {
   expect json.decode_strict<Signed>(as_json(signed)) == signed
 }
 
-type Spoiled = null | left_out | negative
+type Spoiled = null | left_out | negative | misspelled
 
 // Returns a copy of the document for each of its fields, at any depth, with that field spoiled.
 // Each copy comes with the field's name.
@@ -166,6 +166,7 @@ fn with_each_field(how: Spoiled, document: json.Tree) -> List<(Text, json.Tree)>
         :null => _ = spoiled.put(name, :null)
         :left_out => _ = spoiled.remove(name)
         :negative => _ = spoiled.put(name, json.from_int(-1))
+        :misspelled => _ = spoiled.put("{name}x", spoiled.remove(name) else never)
       }
 
       if how != :negative or members.values[at] is :number(_) { copies.push((name, spoiled)) }
@@ -747,4 +748,34 @@ test "a caller of the library is told of a misspelled figure" {
   misspelled = `[{"type": "takings", "performance": "fri", "sales": 21000, "refund": 400}]`
   expect library_refusal("corrections", misspelled) is some(explanation)
     and explanation.ends_with("refund isn't allowed here. Did you mean refunds?")
+}
+
+// Each file, with every field that it can have.
+fn full_files() -> List<(Text, Text)> {
+  played = `[{"type": "played", "performance": "sun", "attendance": 598},`
+  [
+    ("deal", deal_with_minimum("25")),
+    ("signed", signed_with(deal_with_minimum("25"))),
+    ("corrections", example_corrections.replace("[", "{played} {new_sales("fri", "21000")},")),
+  ]
+}
+
+fn expect_library_to_agree(file: Str, contents: Str) {
+  write_file(file, contents)
+  ran = run_command("deal signed corrections")
+  if library_refusal(file, contents) is some(explanation) {
+    expect ran == CommandResult { exit_code: 1, stderr: "reopen: {file}: {explanation}\n" }
+  } else {
+    expect not ran.stderr.starts_with("reopen: {file}: ")
+  }
+}
+
+test "the library accepts and refuses a file just as the command does" with scenarios {
+  (file, contents) = full_files()[each(0..3)]
+  how = each(Spoiled.all)
+  with_example(() => {
+    for (_, document) in with_each_field(how, json.parse(contents).tree()) {
+      expect_library_to_agree(file, json.pretty(document.json()))
+    }
+  })
 }
