@@ -126,11 +126,26 @@ import its modules by path, as [example/demo.stet](example/demo.stet) does. In a
 
 | Call | Returns |
 |-|-|
+| `reading.read_deal(contents)`, `read_signed(contents)` and `read_corrections(contents)` | The `Deal`, the `Signed` or the corrections in a file's text or bytes |
 | `settlement.settle(deal, books)` | A `Settlement`, as on closing night |
 | `reopening.reopen(deal, signed, corrections)` | A `Reopening`: each party's supplement, the payment that's due or the balance that's carried forward, the settlements before and after, and what to sign |
 | `statement.statement(reopened)` | The statement, as text, under the deal that was reopened |
 | `itemized.itemize(deal, signed, corrections)` | An `Itemized`: the same `Reopening`, each bill's parts, and what each correction says and does. Its `items()` are the JSON's `"itemized"` |
 | `statement.itemized_statement(itemized)` | The statement with the three tables, as text |
+
+Read the three files with `reading`, as the command does:
+
+    deal = reading.read_deal(deal_text)
+    signed = reading.read_signed(signed_text)
+    corrections = reading.read_corrections(corrections_text) catch e {
+      return "The corrections were refused: {e}"
+    }
+
+    statement.statement(reopening.reopen(deal, signed, corrections))
+
+Each accepts and refuses just what the command does. It fails with a `ReadError`, whose text is what
+the command prints after the file's name. Don't read these files with `json.decode` or
+`json.decode_strict`, which let through mistakes that change the payment.
 
 A `Deal`'s `minimum_payment` is optional, and `minimum()` gives 0 for none. `==` tells none from 0, so
 compare deals with `deal.first_difference`, as `reopen` does.

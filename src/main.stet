@@ -4,10 +4,9 @@ import format
 import io
 import json { Json }
 import system
-import ./corrections { Correction }
-import ./deal { Deal }
 import ./itemized { Itemized, Items, itemize }
-import ./reopening { ReopenError, Reopening, Signed, reopen }
+import ./reading { ReadError, read_corrections, read_deal, read_signed }
+import ./reopening { ReopenError, Reopening, reopen }
 import ./statement { itemized_statement, statement }
 
 // Revises a signed show settlement, and prints a supplemental one for each party.
@@ -37,21 +36,11 @@ table Trouble | exit_code: u8 {
 
 data Failure { trouble: Trouble, message: Text }
 
-// Reading is strict, since a misspelled field such as "cap" would otherwise change the payout.
-fn read_json<T: Json + Owned>(file: cli.File) -> T {
+fn load<T: Owned>(file: cli.File, reader: fn([u8]) -> T fails ReadError) -> T {
   contents = io.read(file.path()) catch e { fail Failure { trouble: :unreadable, message: "{e}" } }
-  json.decode_strict<T>(contents) catch e {
-    fail Failure { trouble: :refused, message: "{file.path()}: {with_names(e)}" }
+  reader(contents) catch e {
+    fail Failure { trouble: :refused, message: "{file.path()}: {e}" }
   }
-}
-
-// An error prints as it would in a log, with * for the name of a category, a performance or a bill.
-// These are the manager's own files, so put the name back, and keep the ", line 12" that follows.
-fn with_names(take error: json.Error) -> json.Error {
-  logged = error.logged_path()
-  if not logged.has('*') { return error }
-  path = error.path + logged[logged.find_or_end(',')..]
-  error.with_logged_path(system.unquoted_line(path))
 }
 
 // A later reopening starts from this, and would pay for any figure that was lost on the way.
@@ -74,9 +63,9 @@ fn itemized_json(take itemized: Itemized) -> Text {
 }
 
 fn output_for(options: Options) -> Text {
-  deal = read_json<Deal>(options.deal)
-  signed = read_json<Signed>(options.signed)
-  corrections = read_json<List<Correction>>(options.corrections)
+  deal = load(options.deal, read_deal)
+  signed = load(options.signed, read_signed)
+  corrections = load(options.corrections, read_corrections)
   if options.itemize and options.print != :signed {
     itemized = itemize(deal, signed, corrections) catch e { fail refusal(e) }
     return if options.print == :json {

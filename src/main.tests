@@ -1,5 +1,8 @@
 // These tests run the real main on a simulated machine.
 import server/scenarios { CommandResult, run_command, start_command, write_file }
+import ./corrections { Correction }
+import ./deal { Deal }
+import ./reopening { Signed }
 
 const example_deal: Str = embed "../example/deal.json"
 const example_signed: Str = embed "../example/signed.json"
@@ -147,7 +150,7 @@ test "a signed file can still have null for no cap, and for not canceled" {
 }
 
 test "any signed settlement reads back as it was printed" (signed: Signed) {
-  expect json.decode_strict<Signed>(as_json(signed)) == signed
+  expect read_signed(as_json(signed)) == signed
 }
 
 type Spoiled = null | left_out | negative | misspelled
@@ -733,9 +736,9 @@ test "one more cent takes a carried balance to the minimum, and it's paid whole"
 fn library_refusal(file: Str, contents: Str) -> Text? {
   {
     match file {
-      "deal" => _ = json.decode<Deal>(contents)
-      "signed" => _ = json.decode<Signed>(contents)
-      else => _ = json.decode<List<Correction>>(contents)
+      "deal" => _ = read_deal(contents)
+      "signed" => _ = read_signed(contents)
+      else => _ = read_corrections(contents)
     }
   } catch e {
     return "{e}"
