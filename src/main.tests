@@ -782,3 +782,19 @@ test "the library accepts and refuses a file just as the command does" with scen
     }
   })
 }
+
+test "sales with a dot between thousands are refused" with scenarios {
+  expect_refusal(
+    "corrections",
+    "[{new_sales("fri", "21.000")}]",
+    `corrections: "[0].sales": must have at most 2 digits after the point`,
+  )
+}
+
+test "so is a guarantee that has one, in quotes" with scenarios {
+  expect_refusal(
+    "deal",
+    example_deal.replace("30000.00", `"30.000"`),
+    `deal: "guarantee": must have at most 2 digits after the point`,
+  )
+}
