@@ -28,6 +28,8 @@ None.
 13. Itemized figures and text are only ever those of the reopening's own deal and corrections.
 14. A balance that's carried forward is under the minimum payment, however many reopenings there
     have been.
+15. The library reads a file just as the command does, with the same refusals.
+16. A figure that's written with more than two decimals never moves money.
 
 ## Other rules that a user would notice
 
@@ -62,6 +64,8 @@ None.
 - Refunds may exceed a performance's sales between two corrections, but not after the last one.
 - A file that can't be read as a deal or a signed settlement is refused with the name of the
   category, performance or bill that has the mistake.
+- A figure's decimals are counted as they're written, whatever its exponent. So `2.125e3` is refused,
+  and `21000e-3` is 21.
 - Half a cent of the share is rounded up, to the company.
 - No amount that's entered is negative. Neither an amount nor the total of the sales, the bills or
   the bonuses may exceed 10,000,000,000,000,000.00, which keeps every sum within 64 bits.

@@ -80,7 +80,8 @@ venue pays the whole balance, however small it is.
 
 ## The files
 
-[example/](example) has one of each. Amounts have at most two decimals, and so do percentages.
+[example/](example) has one of each. Amounts and percentages have at most two digits after the
+point, even if they're zeros, so `21.000` is refused, in quotes or not.
 A field that isn't known is refused, and so is `null` for anything but `cap` and `canceled`.
 
 - **The deal** needs every field but `bonuses` and `minimum_payment`. `performances` is how many
