@@ -798,3 +798,17 @@ test "so is a guarantee that has one, in quotes" with scenarios {
     `deal: "guarantee": must have at most 2 digits after the point`,
   )
 }
+
+test "a takings correction can't give an audience to a canceled night" with scenarios {
+  recount = `{"type": "takings", "performance": "sun", "attendance": 300}`
+  later = each("", `, {"type": "played", "performance": "sun", "attendance": 300}`)
+  options = each("", " --itemize")
+  with_example(() => {
+    write_file("corrections", "[{recount}{later}]")
+    expect run_command("deal signed corrections{options}") == CommandResult {
+      exit_code: 1,
+      stderr: `reopen: correction 1: performance "sun" is canceled, so enter its attendance as "played"`
+        + "\n",
+    }
+  })
+}
