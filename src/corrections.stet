@@ -97,6 +97,15 @@ pub spec fn says_something(correction: Correction) -> Bool {
   correction is not :takings(NewTakings { sales: none, refunds: none, attendance: none, .. })
 }
 
+// How many people a correction says were at its performance. It's 0 if it doesn't say.
+pub spec fn audience_given(correction: Correction) -> Int {
+  match correction {
+    :takings(change) => change.attendance else 0
+    :played(change) => change.attendance
+    :canceled(_) | :new_bill(_) | :reduced_bill(_) => 0
+  }
+}
+
 // No bill is dropped, raised, given another date or moved to another category.
 pub spec fn keeps_bills(before: Books, after: Books) -> Bool {
   every name, bill in before.bills {
@@ -272,6 +281,12 @@ pub fn Draft.apply(edit self, correction: Correction) fails Refusal {
   claim if fails { identical(@books, was) }
   claim keeps_bills(was, @books)
   claim adds_no_respelling(was, @books)
+  claim if succeeds and audience_given(correction) > 0 {
+    @books.performances.get(named) is some(night)
+      and night.canceled is none
+      and night.attendance == audience_given(correction)
+  }
+
   claim if correction is :new_bill(new) {
     fails == any name in was.bills.keys() { bill_key(name) == bill_key(new.bill) }
   }

@@ -6,12 +6,16 @@ must not panic
 
 import json { Json }
 import ./books { Books }
-import ./corrections { Correction, Draft, Refusal, adds_no_respelling, keeps_bills, says_something }
+import ./corrections {
+  Correction, Draft, Refusal, adds_no_respelling, audience_given, keeps_bills, says_something,
+}
 import ./deal { Deal, Term, first_difference, minimum_cents, normalized }
 import ./expenses { billed_cents }
 import ./money { Amount, Usd, dollars, max_amount }
 import ./problem { Problem, can_settle, has_problem }
-import ./replay { is_first_refused, is_replay, none_refused, replayed_bill_names }
+import ./replay {
+  is_first_refused, is_replay, none_refused, replayed_bill_names, replayed_performance,
+}
 import ./settlement {
   Payout, Settlement, guarantee_cents, is_settlement_of, payout_cents, settle, takings_cents,
 }
@@ -154,6 +158,17 @@ pub fn reopen(deal: Deal, signed: Signed, corrections: [Correction]) -> Reopenin
   // A figure that was forgotten can't pass for one that's unchanged.
   claim if succeeds {
     every correction in corrections { says_something(correction) }
+  }
+
+  // Nor can an audience be entered for a night that's canceled at the time, where it wouldn't
+  // count.
+  claim if succeeds {
+    every at, correction in corrections {
+      if correction is :takings(change) and audience_given(correction) > 0 {
+        replayed_performance(signed.books, corrections[..at], change.performance) is some(night)
+          and night.canceled is none
+      }
+    }
   }
 
   // One invoice can't come in again with other capitals or spaces.
