@@ -30,6 +30,7 @@ None.
     have been.
 15. The library reads a file just as the command does, with the same refusals.
 16. A figure that's written with more than two decimals never moves money.
+17. No `takings` correction gives an audience to a night that's canceled at the time.
 
 ## Other rules that a user would notice
 
@@ -59,8 +60,8 @@ None.
 - A bill in a category that the deal doesn't list is refused. To have the venue bear it, list the
   category with a cap of 0.
 - Canceling a performance refunds nothing by itself. Its unrefunded sales still count as takings.
-- A `takings` correction may repeat the old figure. If it has none, and its performance is unknown
-  too, the unknown performance is what's reported.
+- A `takings` correction may repeat the old figure, unless that's a canceled night's attendance above
+  0. If it has no figure, and its performance is unknown too, the unknown performance is reported.
 - Refunds may exceed a performance's sales between two corrections, but not after the last one.
 - A file that can't be read as a deal or a signed settlement is refused with the name of the
   category, performance or bill that has the mistake.

@@ -101,6 +101,10 @@ A field that isn't known is refused, and so is `null` for anything but `cap` and
 | `new_bill` | `bill`, `category`, `amount`, `submitted` | Adds a bill, or an increase to an earlier one, under a new name |
 | `reduced_bill` | `bill`, `amount` | Lowers a bill, or withdraws it with 0 |
 
+A `takings` correction can't give an attendance above 0 to a performance that's canceled at that
+point in the list, whatever comes later. Enter that as `played`. A canceled night's sales and refunds
+can be corrected, and signed books may record its attendance, which counts for nothing.
+
 A `new_bill` is refused if the books already have its name, ignoring the capitals A to Z and spaces
 at either end. That includes withdrawn bills, and those added earlier in the list. Any other
 respelling goes unnoticed. Names are kept as they're written, `reduced_bill` needs the exact one,
@@ -181,8 +185,8 @@ The numbers are those of the rules in [NOTES.md](NOTES.md).
    produced, are refused or move no money.
 6. Every correction is applied in its turn, sets each figure that it gives, and changes nothing
    else. It's refused exactly when it names a performance or a bill that isn't there, gives no
-   figure, adds a bill whose name is taken, or raises a bill. The first such correction is the one
-   reported. No bill is dropped, raised, or given another date or category.
+   figure, breaks rule 17, adds a bill whose name is taken, or raises a bill. The first such
+   correction is the one reported. No bill is dropped, raised, or given another date or category.
 7. If the signed settlement holds a deal, any other deal is refused, whatever the books say. If it
    holds none, the reopening goes ahead only if the given deal pays exactly what was paid.
 8. The settlement that a reopening gives to be signed holds its deal, and can be reopened under it.
@@ -204,6 +208,11 @@ The numbers are those of the rules in [NOTES.md](NOTES.md).
     It's carried exactly when it's under the minimum and the company has been paid its surviving
     guarantee, and is otherwise paid whole. It isn't recorded as paid, and the next reopening counts
     it once.
+
+Rules 15 and 16 are about reading the files, and are only tested.
+
+17. No `takings` correction gives an attendance above 0 to a night that's canceled at that point in
+    the list.
 
 These are proved too:
 

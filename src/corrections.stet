@@ -56,6 +56,7 @@ pub fn Correction.target(self) -> Str {
 pub type Refusal =
   | unknown_performance(Text)
   | no_figure(performance: Text)
+  | audience_while_canceled(performance: Text)
   | unknown_bill(Text)
   | duplicate_bill(Text)
   | respelled_bill(entered: Text, in_books: Text)
@@ -66,6 +67,8 @@ pub Refusal is Shown {
     match self {
       :unknown_performance(name) => "there's no performance \"{name}\""
       :no_figure(name) => "no sales, refunds or attendance is given for performance \"{name}\""
+      :audience_while_canceled(name) =>
+        "performance \"{name}\" is canceled, so enter its attendance as \"played\""
       :unknown_bill(name) => "there's no bill \"{name}\""
       :duplicate_bill(name) => "bill \"{name}\" is already in the books"
       :respelled_bill(entered, in_books) =>
@@ -158,7 +161,13 @@ pub spec fn refusal_for(
   name = subject(correction)
   match correction {
     :takings(_) | :canceled(_) | :played(_) => {
-      if performance is none { return :unknown_performance(name) }
+      night = performance else return :unknown_performance(name)
+      if correction is :takings(_)
+          and audience_given(correction) > 0
+          and night.canceled is not none {
+        return :audience_while_canceled(name)
+      }
+
       if says_something(correction) { none } else { :no_figure(name) }
     }
     :new_bill(_) => {
@@ -305,6 +314,10 @@ pub fn Draft.apply(edit self, correction: Correction) fails Refusal {
       edit performance = find_performance(edit @books, change.performance)
       if change.sales is none and change.refunds is none and change.attendance is none {
         fail :no_figure(change.performance)
+      }
+
+      if performance.canceled is not none and change.attendance is some(people) and people > 0 {
+        fail :audience_while_canceled(change.performance)
       }
 
       performance.sales = change.sales else performance.sales

@@ -33,9 +33,16 @@ test "corrected takings need a figure, even if it's the old one" {
 
 test "correcting a canceled night's takings leaves it canceled" {
   storm = Correction.canceled(Canceled { performance: "sun", cause: :force_majeure })
-  recount = Correction.takings(NewTakings { performance: "sun", attendance: 10 })
-  expect corrected([storm, recount]).performances["sun"]
-    == Performance { sales: 15_000, attendance: 10, canceled: :force_majeure }
+  recount = NewTakings { performance: "sun", sales: 14_000, refunds: 900, attendance: 0 }
+  expect corrected([storm, :takings(recount)]).performances["sun"]
+    == Performance { sales: 14_000, refunds: 900, attendance: 0, canceled: :force_majeure }
+}
+
+test "corrected takings give no audience to a canceled night, even the one that's recorded" {
+  canceled = Correction.canceled(Canceled { performance: "sun", cause: each(Cause.all) })
+  recount = Correction.takings(NewTakings { performance: "sun", attendance: each(1, 300) })
+  expect corrected([canceled, recount]) fails :audience_while_canceled("sun")
+  expect corrected([recount, canceled]).performances["sun"].canceled is not none
 }
 
 test "the last ruling on a performance stands" {

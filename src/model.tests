@@ -31,6 +31,7 @@ data Run { nights: [Night; 3], invoices: List<Invoice> }
 
 type Step =
   | recount(Slot, kept: Cents, refunds: Cents)
+  | count_heads(Slot, Seats)
   | cancel(Slot, Cause)
   | play(Slot, Seats)
   | invoice(Invoice)
@@ -220,6 +221,15 @@ fn real_books(run: Run) -> Books {
   books
 }
 
+fn head_count(at: Slot, seats: Seats) -> Correction {
+  :takings(NewTakings { performance: "{at}", attendance: seats })
+}
+
+// Only `play` can give an audience to a night that's canceled.
+fn is_refused(run: Run, step: Step) -> Bool {
+  step is :count_heads(at, seats) and seats > 0 and run.nights[at].canceled is not none
+}
+
 // Takes the step in the model, and returns the correction that says the same.
 fn take_step(edit run: Run, step: Step) -> Correction? {
   match step {
@@ -227,6 +237,10 @@ fn take_step(edit run: Run, step: Step) -> Correction? {
       run.nights[at] = Night { ..run.nights[at], kept, refunds }
       sales = Usd.units(kept + refunds)
       :takings(NewTakings { performance: "{at}", sales, refunds: Usd.units(refunds) })
+    }
+    :count_heads(at, seats) => {
+      run.nights[at].seats = seats
+      head_count(at, seats)
     }
     :cancel(at, cause) => {
       run.nights[at].canceled = cause
@@ -277,7 +291,18 @@ test "a series of reopenings agrees with the model" (
 
   for steps in rounds {
     was = model_figures(terms, run)
-    corrections = steps.filter_map(step => take_step(edit run, step))
+    var corrections = List<Correction>()
+    for step in steps {
+      if is_refused(run, step) and step is :count_heads(at, seats) {
+        expect reopen(deal, signed, corrections + [head_count(at, seats)]) fails :in_correction(
+          index,
+          :audience_while_canceled(name),
+        ) and (index, name) == (corrections.size, "{at}")
+      } else if take_step(edit run, step) is some(correction) {
+        corrections.push(correction)
+      }
+    }
+
     now = model_figures(terms, run)
 
     reopened = reopen(deal, signed, corrections)
@@ -390,6 +415,7 @@ fn Account.label(self, move: Move) -> Text? {
       sales = from_to("sales", @run.nights[at].kept + @run.nights[at].refunds, kept + refunds)
       "{at}: {sales}, {from_to("refunds", @refunds(at), refunds)}"
     }
+    :step(:count_heads(at, seats)) => "{at}: attendance {@run.nights[at].seats} to {seats}"
     :step(:cancel(at, now)) => "{at}: cancellation {cause(@run.nights[at].canceled)} to {now.name}"
     :step(:play(at, seats)) => {
       was = @run.nights[at]
@@ -410,6 +436,7 @@ fn correction_row(label: Str, cents: [Int], now: Figures) -> Text {
 }
 
 fn Account.enter(edit self, terms: Terms, move: Move) {
+  if move is :step(step) and is_refused(@run, step) { return }
   label = "{@corrections.size + 1}. {@label(move) else return}"
   match move {
     :step(step) => {

@@ -3,15 +3,15 @@ import ./samples { march, sample_books }
 
 test "a performance's figures start from what the earlier corrections left" {
   revisions = revisions_of(sample_books(), [
-    :canceled(Canceled { performance: "sat", cause: :venue }),
     :takings(NewTakings { performance: "sat", sales: 25_500, refunds: 0, attendance: 510 }),
+    :canceled(Canceled { performance: "sat", cause: :venue }),
     :played(Played { performance: "sat", attendance: 520 }),
     :played(Played { performance: "sat", attendance: 520 }),
   ])
   expect revisions.all(revision => revision.name == "sat")
   expect revisions.map(revision => revision.figures) == [
-    [:cancellation(none, :venue)],
     [:sales(25_500, 25_500), :refunds(500, 0), :attendance(500, 510)],
+    [:cancellation(none, :venue)],
     [:cancellation(:venue, none), :attendance(510, 520)],
     [:cancellation(none, none), :attendance(520, 520)],
   ]

@@ -1,8 +1,7 @@
 // Whole itemized statements, as the owner worded them. The example's own is in main.tests.
-import json
-import ./corrections { Correction }
 import ./deal { Deal }
 import ./itemized { itemize }
+import ./reading { read_corrections, read_deal, read_signed }
 import ./reopening { Signed, reopen }
 import ./settlement { Payout }
 import ./statement { itemized_statement, statement }
@@ -12,7 +11,7 @@ const example_signed: Str = embed "../example/signed.json"
 
 // The itemized statement is the plain one, with `ending` in place of its last sentence.
 fn expect_ending(deal: Deal, signed: Signed, corrections_json: Str, ending: Str) {
-  corrections = json.decode_strict<List<Correction>>(corrections_json)
+  corrections = read_corrections(corrections_json)
   plain = statement(reopen(deal, signed, corrections))
   (start, _) = plain.trim_end().cut_last('\n')
   expect itemized_statement(itemize(deal, signed, corrections)) == "{start}\n{ending}\n"
@@ -20,8 +19,8 @@ fn expect_ending(deal: Deal, signed: Signed, corrections_json: Str, ending: Str)
 
 // The right payout is 26,600.
 fn expect_example_ending(paid_to_company: Payout, corrections_json: Str, ending: Str) {
-  deal = json.decode_strict<Deal>(example_deal)
-  signed = Signed { ..json.decode_strict<Signed>(example_signed), paid_to_company, deal }
+  deal = read_deal(example_deal)
+  signed = Signed { ..read_signed(example_signed), paid_to_company, deal }
   expect_ending(deal, signed, corrections_json, ending)
 }
 
@@ -46,6 +45,13 @@ test "an underpayment at signing has a row, with no corrections" {
     Harbor Arts Center pays Lantern Players 600.00.
     """
   expect_example_ending(26_000, corrections, ending)
+}
+
+test "so has an overpayment" {
+  deal = read_deal(example_deal)
+  signed = Signed { ..read_signed(example_signed), paid_to_company: 27_000, deal }
+  expect itemized_statement(itemize(deal, signed, []))
+    .contains("\n  Overpaid at signing       0.00       0.00    -400.00     400.00  share\n")
 }
 
 test "bills use up their caps by date, whenever they were entered" {
@@ -99,39 +105,47 @@ test "bills use up their caps by date, whenever they were entered" {
 test "labels give each figure, from what was in the books just before" {
   corrections = `
     [
-      {"type": "takings", "performance": "sun", "attendance": 1000, "refunds": 0, "sales": 15500},
+      {"type": "takings", "performance": "sun", "refunds": 11000.0, "attendance": 0},
       {"type": "played", "performance": "sun", "attendance": 1005},
+      {"type": "takings", "performance": "sun", "attendance": 1000, "refunds": 0, "sales": 15500.00},
+      {"type": "takings", "performance": "sat", "attendance": 510},
       {"type": "canceled", "performance": "sat", "cause": "company"},
-      {"type": "takings", "performance": "fri", "sales": 20000}
+      {"type": "takings", "performance": "fri", "sales": 20000},
+      {"type": "new_bill", "bill": "21.000", "category": "ticketing", "amount": 21.0, "submitted": "2026-03-08"}
     ]
     `
   ending = """
     Revised performances      Sales  Refunds    Takings  Attendance  Cancellation
       fri                 20,000.00     0.00  20,000.00         395          none
       sat                 25,500.00   500.00  25,000.00           0       company
-      sun                 15,500.00     0.00  15,500.00       1,005          none
+      sun                 15,500.00     0.00  15,500.00       1,000          none
 
     Revised bills    Category   Submitted    Billed   Allowed  Above cap  Late
       radio         marketing  2026-03-02  3,500.00  3,500.00       0.00  0.00
       crew         stagehands  2026-03-08  5,000.00  5,000.00       0.00  0.00
       fees          ticketing  2026-03-08  1,500.00  1,500.00       0.00  0.00
+      21.000        ticketing  2026-03-08     21.00     21.00       0.00  0.00
 
-    Corrections                                                                                 Takings      Bills    Company      Venue  Basis
-      As signed                                                                               48,000.00  10,000.00  27,000.00  11,000.00  share
-      Overpaid at signing                                                                          0.00       0.00    -400.00     400.00  share
-      1. sun: sales 15,000.00 to 15,500.00, refunds 12,000.00 to 0.00, attendance 0 to 1,000  12,500.00       0.00   8,750.00   3,750.00  share
-      2. sun: cancellation force_majeure to none, attendance 1,000 to 1,005                        0.00       0.00   1,500.00  -1,500.00  share
+    Corrections                                                                                     Takings      Bills    Company      Venue      Basis
+      As signed                                                                                   48,000.00  10,000.00  26,600.00  11,400.00      share
+      1. sun: refunds 12,000.00 to 11,000.00, attendance 40 to 0                                   1,000.00       0.00     700.00     300.00      share
+      2. sun: cancellation force_majeure to none, attendance 0 to 1,005                                0.00       0.00   4,200.00  -4,200.00  guarantee
          guarantee 25,000.00 to 30,000.00
          bonuses 0.00 to 1,500.00
-      3. sat: cancellation none to company                                                         0.00       0.00    -500.00     500.00  share
+      3. sun: sales 15,000.00 to 15,500.00, refunds 11,000.00 to 0.00, attendance 1,005 to 1,000  11,500.00       0.00   5,350.00   6,150.00      share
+      4. sat: attendance 500 to 510                                                                    0.00       0.00       0.00       0.00      share
+      5. sat: cancellation none to company                                                             0.00       0.00    -500.00     500.00      share
          guarantee 30,000.00 to 20,000.00
          bonuses 1,500.00 to 1,000.00
-      4. fri: sales 20,000.00 to 20,000.00                                                         0.00       0.00       0.00       0.00  share
-      Revised                                                                                 60,500.00  10,000.00  36,350.00  14,150.00  share
+      6. fri: sales 20,000.00 to 20,000.00                                                             0.00       0.00       0.00       0.00      share
+      7. 21.000: new bill 21.00                                                                        0.00      21.00     -14.70      -6.30      share
+      Revised                                                                                     60,500.00  10,021.00  36,335.30  14,143.70      share
 
-    Harbor Arts Center pays Lantern Players 9,350.00.
+    Harbor Arts Center pays Lantern Players 9,735.30.
     """
-  expect_example_ending(27_000, corrections, ending)
+  var signed = read_signed(example_signed)
+  signed.books.performances["sun"].attendance = 40
+  expect_ending(read_deal(example_deal), signed, corrections, ending)
 }
 
 test "corrections that leave refunds above sales are counted with the next that doesn't" {
@@ -218,10 +232,5 @@ test "rows follow the rounding to the cent, and a run with no bills has no table
 
     Mime Co repays Hall 49.98.
     """
-  expect_ending(
-    json.decode_strict<Deal>(deal),
-    json.decode_strict<Signed>(signed),
-    corrections,
-    ending,
-  )
+  expect_ending(read_deal(deal), read_signed(signed), corrections, ending)
 }
