@@ -812,3 +812,16 @@ test "a takings correction can't give an audience to a canceled night" with scen
     }
   })
 }
+
+test "a refusal shows a bill's name as the manager knows it" with scenarios {
+  (written, shown) = each(
+    (`caf\u00e9`, "café"),
+    (`12\" monitor`, `12" monitor`),
+    ("crew\u{200F}", `crew\xe2\x80\x8f`),
+  )
+  expect_refusal(
+    "signed",
+    example_signed.replace("crew", written).replace(`"amount": 5000.00`, `"amount": -5`),
+    "signed: \"books.bills.{shown}.amount, line 10\": must be 0 to 10000000000000000",
+  )
+}
