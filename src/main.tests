@@ -825,3 +825,76 @@ test "a refusal shows a bill's name as the manager knows it" with scenarios {
     "signed: \"books.bills.{shown}.amount, line 10\": must be 0 to 10000000000000000",
   )
 }
+
+// Pieces of a name that JSON escapes, that a terminal can't show, or that look like part of a path.
+const name_pieces: [Str] = [
+  "é",
+  "🎭",
+  "\"",
+  `\`,
+  `\u0041`,
+  "/",
+  "\n",
+  "\t",
+  "\u{0}",
+  "\u{85}",
+  "\u{200F}",
+  "\u{2028}",
+  ".",
+  "[0]",
+  "*",
+  ", line 3",
+  "\{\"",
+  "]}",
+  " ",
+  "a name that's long enough to be cut short, if it's twice",
+]
+
+type Piece = Int where 0 <= it < 20
+
+// As Python writes it, with an escape for all but the plainest characters.
+fn in_escapes(name: Str) -> Text {
+  "\"{name.to_utf16().map(unit => `\u` + Int(unit).hex(4)).join("")}\""
+}
+
+// How `there's no bill` shows the name.
+fn shown_as_unknown_bill(name: Str) -> Text {
+  reduction = `{"type": "reduced_bill", "amount": 0, "bill": ` + json.quote(name) + "}"
+  write_file("corrections", "[{reduction}]")
+  run_command("deal signed corrections").stderr
+    .trim_prefix(`reopen: correction 1: there's no bill "`)
+    .trim_suffix("\"\n")
+}
+
+// The file, the path to an entry, and one of its figures.
+table Entry       | file: Str | path: Str            | key: Str    | field: Str {
+  category        | "deal"    | "expenses"           | "marketing" | "cap"
+  signed_category | "signed"  | "deal.expenses"      | "marketing" | "cap"
+  performance     | "signed"  | "books.performances" | "sat"       | "sales"
+  bill            | "signed"  | "books.bills"        | "radio"     | "amount"
+}
+
+test "any name is shown in a file's refusal just as an unknown bill's is" (
+  pieces: List<Piece>,
+  entry: Entry,
+  is_escaped: Bool,
+) with scenarios {
+  name = pieces.map(piece => Text(name_pieces[piece])).join("")
+  written = if is_escaped { in_escapes(name) } else { json.quote(name) }
+  original = if entry.file == "deal" { Text(example_deal) } else { signed_with(example_deal) }
+  (start, some(rest)) = original.cut_text("\"{entry.key}\": \{") else panic("the example has it")
+  (_, some(end)) = rest.cut('}') else panic("the entry ends")
+  with_example(() => {
+    place = "reopen: {entry.file}: \"{entry.path}.{shown_as_unknown_bill(name)}"
+    for (mistake, after_name) in [
+      ("\{\"{entry.field}\": -5}", ".{entry.field}, line "),
+      (Text(`{"other": 1}`), Text(`.other": line `)),
+      (Text("null"), Text(", line ")),
+    ] {
+      contents = "{start}{written}: {mistake}{end}"
+      write_file(entry.file, contents)
+      expect run_command("deal signed corrections").stderr.starts_with(place + after_name)
+      expect_library_to_agree(entry.file, contents)
+    }
+  })
+}
