@@ -50,3 +50,29 @@ fn word_end(text: [u8], start: Size) -> Size {
 pub fn unquoted(string: [u8]) -> Text {
   json.unquote(string.utf8_lossy()) else panic("the reader found no syntax error")
 }
+
+// An item's index counts from 0.
+pub type Step = member(Text) | item(index: Int)
+
+// The steps from the top of the text to the value at `offset`. If that's inside a member's name,
+// they end at its object.
+pub fn path_to(text: [u8], offset: Size) -> List<Step> {
+  // This has an entry for each list or object that's open, which is none between two members.
+  var open = List<Step?>(), at: Size = 0
+  while next_token(text, at) is some(token) and token.end <= offset {
+    at = token.end
+    match token.kind {
+      :open_object => open.push(none)
+      :open_list => open.push(:item(0))
+      :close => _ = open.pop()
+      :name => open[open.size - 1] = :member(unquoted(text[token.start..token.end]))
+      :comma => {
+        edit step = open[open.size - 1]
+        step = if step is some(:item(index)) { :item(index + 1) } else { none }
+      }
+      :colon | :value => {}
+    }
+  }
+
+  open.filter_map(step => step)
+}

@@ -5,7 +5,7 @@ pub module
 import json { Json }
 import ./corrections { Correction }
 import ./deal { Deal }
-import ./json_text { next_token, unquoted }
+import ./json_text { Step, next_token, path_to, unquoted }
 import ./reopening { Signed }
 
 // Where a file's mistake is, and what's wrong there. The command prints it after the file's name.
@@ -34,7 +34,7 @@ fn read<T: Json + Owned>(contents: [u8]) -> T fails ReadError {
 
 // It's strict, since a misspelled field such as "cap" would otherwise change the payout.
 fn decode<T: Json + Owned>(contents: [u8]) -> T fails ReadError {
-  json.decode_strict<T>(contents) catch e { fail ReadError { explanation: explain(e) } }
+  json.decode_strict<T>(contents) catch e { fail ReadError { explanation: explain(e, contents) } }
 }
 
 // Puts 0.001 for each value that has three digits after its point, in quotes if that was. Returns
@@ -68,10 +68,49 @@ fn digits_after_point(text: [u8]) -> Size {
   fraction.skip(0, digits)
 }
 
-// An error prints as it would in a log, with * for the name of a category, a performance or a bill.
-// These are the manager's own files, so put the name back, and keep the ", line 12" that follows.
-fn explain(error: json.Error) -> Text {
+// The JSON reader's own path has each name as it's escaped in the file, and cuts a long one short.
+fn explain(error: json.Error, contents: [u8]) -> Text {
+  // This has * for the name of a category, a performance or a bill, and may end in ", line 12".
   logged = error.logged_path()
   if not logged.has('*') { return "{error}" }
-  "\"{error.path}{logged[logged.find_or_end(',')..]}\": {error.reason}"
+  line = logged[logged.find_or_end(',')..]
+
+  var path = ""
+  for step in path_of(error, contents) {
+    match step {
+      :member(name) => path.add(".{printable(name)}")
+      :item(index) => path.add("[{index}]")
+    }
+  }
+
+  "\"{path.trim_prefix(".")}{line}\": {error.reason}"
+}
+
+fn path_of(error: json.Error, contents: [u8]) -> List<Step> {
+  var path = path_to(contents, error.offset else panic("the reader says where a bad value is"))
+
+  // The offset of a field that's missing is its object's.
+  if error.cause == :missing {
+    (whole, last) = error.path.cut_last('.')
+    path.push(:member(last else whole))
+  }
+
+  path
+}
+
+// Escapes what would break the line or not be seen, as the command does in every other refusal. It
+// uses `system.unquoted_line`, which a library can't.
+fn printable(name: Str) -> Text {
+  var text = ""
+  for char in name.chars {
+    if char.is_unsafe_to_print() and char != '\t' {
+      raw = "{char}"
+      quoted: LogLine = "{raw}"  // A LogLine puts this in quotes, and escapes it.
+      text.add(quoted.trim_chars("\""))
+    } else {
+      text.push_char(char)
+    }
+  }
+
+  text
 }
