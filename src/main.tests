@@ -898,3 +898,27 @@ test "any name is shown in a file's refusal just as an unknown bill's is" (
     }
   })
 }
+
+test "a mistake in the fifth correction is reported as correction 5" with scenarios {
+  expect_refusal(
+    "corrections",
+    example_corrections.replace("240.50", "-240.50"),
+    `corrections: correction 5: "amount": must be 0 to 10000000000000000`,
+  )
+}
+
+test "a mistake in the second bonus is reported as bonus 2" with scenarios {
+  deal = example_deal.replace(`"amount": 500.00`, `"amount": 500.000`)
+  mistake = `bonus 2: "amount": must have at most 2 digits after the point`
+  (file, contents, place) = each(("deal", deal, ""), ("signed", signed_with(deal), `"deal": `))
+  expect_refusal(file, contents, "{file}: {place}{mistake}")
+}
+
+test "a new bill in a category that the deal lacks is traced to its correction" with scenarios {
+  expect_refusal(
+    "corrections",
+    example_corrections.replace("marketing", "print"),
+    `after the corrections, bill "posters" is for "print", which isn't one of the deal's `
+      + `expenses. See "category" in correction 5`,
+  )
+}
