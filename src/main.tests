@@ -1,7 +1,7 @@
 // These tests run the real main on a simulated machine.
 import server/scenarios { CommandResult, run_command, start_command, write_file }
 import ./corrections { Correction }
-import ./deal { Deal }
+import ./deal { Bonus, Deal }
 import ./reopening { Signed }
 
 const example_deal: Str = embed "../example/deal.json"
@@ -920,5 +920,70 @@ test "a new bill in a category that the deal lacks is traced to its correction" 
     example_corrections.replace("marketing", "print"),
     `after the corrections, bill "posters" is for "print", which isn't one of the deal's `
       + `expenses. See "category" in correction 5`,
+  )
+}
+
+// Copies of a correction or a bonus that each have one mistake, with the field that has it, if any.
+fn with_each_mistake(item: json.Tree) -> List<(Text?, Text)> {
+  var copies: List<(Text?, Text)> = [(none, "null"), (none, "[[1]]"), (none, "3")]
+  for how in [Spoiled.null, Spoiled.negative] {
+    for (field, spoiled) in with_each_field(how, item) { copies.push((field, spoiled.json())) }
+  }
+
+  :object(members) = item else panic("it's a record")
+  start = item.json().trim_suffix("}")
+  for field in members.names + ["x[0]", "é"] {
+    copies.push((field, "{start}, {in_escapes(field)}: 1}"))  // It's repeated or unknown.
+  }
+
+  for (field, spoiled) in with_each_field(:left_out, item) {
+    is_optional =
+      item.at("type").as_text() == "takings" and field is "sales" | "refunds" | "attendance"
+    if not is_optional { copies.push((field, spoiled.json())) }
+  }
+
+  copies
+}
+
+// `start` and `end` go around the list, and `place` is what a refusal calls any item of it.
+fn expect_counted_from_one(texts: [Text], file: Str, start: Str, end: Str, place: Str) {
+  for at, text in texts {
+    for (field, mistake) in with_each_mistake(json.parse(text).tree()) {
+      list = (texts[..at] + [mistake] + texts[at + 1..]).join(",")
+      contents = "{start}[{list}]{end}"
+      expected = "{place} {at + 1}: {if field is some(name) { "\"{name}\": " } else { "" }}"
+      expect library_refusal(file, contents) is some(explanation)
+        and explanation.starts_with(expected)
+        and not explanation[expected.size..].has('[')
+    }
+  }
+}
+
+type Few<T> = List<T> where it.size <= 4
+
+test "any mistake in a correction or a bonus is reported with its field, and its place from 1" (
+  corrections: Few<Correction>,
+  bonuses: Few<Bonus>,
+  has_byte_order_mark: Bool,
+) {
+  mark = if has_byte_order_mark { "\u{FEFF}" } else { "" }
+  correction_texts = corrections.map(correction => json.encode(correction))
+  expect_counted_from_one(correction_texts, "corrections", mark, "", "correction")
+
+  bonus_texts =
+    bonuses.map(bonus => "\{\"attendance\": {bonus.attendance}, \"amount\": {bonus.amount}}")
+  (terms, _) = example_deal.cut_text(`"bonuses"`)
+  deal = terms + `"bonuses":`
+  expect_counted_from_one(bonus_texts, "deal", mark + deal, "}", "bonus")
+
+  signed = signed_with(deal).trim_suffix("}")
+  expect_counted_from_one(bonus_texts, "signed", mark + signed, "}}", `"deal": bonus`)
+}
+
+test "a syntax error in a correction is reported by its line and column" with scenarios {
+  expect_refusal(
+    "corrections",
+    example_corrections.replace("240.50", "240,50"),
+    "corrections: must be JSON, but has a syntax error at line 6, column 83",
   )
 }
