@@ -31,6 +31,8 @@ None.
 15. The library reads a file just as the command does, with the same refusals.
 16. A figure that's written with more than two decimals never moves money.
 17. No `takings` correction gives an audience to a night that's canceled at the time.
+18. A refusal of a file leads to the mistake: names as the manager knows them, and places counted
+    from 1.
 
 ## Other rules that a user would notice
 
@@ -58,11 +60,13 @@ None.
 - If a new bill's name matches several in the books, the refusal gives the one that's spelled the
   same, or else the first. A tab or a no-break space doesn't count as a space.
 - A bill in a category that the deal doesn't list is refused. To have the venue bear it, list the
-  category with a cap of 0.
+  category with a cap of 0. A new bill's category is checked after the last correction, and the
+  refusal gives the correction that added it.
 - Canceling a performance refunds nothing by itself. Its unrefunded sales still count as takings.
 - A `takings` correction may repeat the old figure, unless that's a canceled night's attendance above
   0. If it has no figure, and its performance is unknown too, the unknown performance is reported.
-- Refunds may exceed a performance's sales between two corrections, but not after the last one.
+- Refunds may exceed a performance's sales between two corrections, but not after the last one. That
+  refusal, like one of a total that's too large, gives no correction, as several may have led to it.
 - A file that can't be read as a deal or a signed settlement is refused with the name of the
   category, performance or bill that has the mistake. The name is given whole, without JSON's escapes.
   As in every refusal, a direction mark or a control character other than a tab is shown by its bytes.

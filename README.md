@@ -83,6 +83,7 @@ venue pays the whole balance, however small it is.
 [example/](example) has one of each. Amounts and percentages have at most two digits after the
 point, even if they're zeros, so `21.000` is refused, in quotes or not.
 A field that isn't known is refused, and so is `null` for anything but `cap` and `canceled`.
+A refusal counts corrections and bonuses from 1, as in `correction 5: "amount"` or `bonus 2`.
 
 - **The deal** needs every field but `bonuses` and `minimum_payment`. `performances` is how many
   were scheduled. Every category needs a `cap`, and `"cap": null` is no cap. A printed deal has its
@@ -209,7 +210,7 @@ The numbers are those of the rules in [NOTES.md](NOTES.md).
     guarantee, and is otherwise paid whole. It isn't recorded as paid, and the next reopening counts
     it once.
 
-Rules 15 and 16 are about reading the files, and are only tested.
+Rules 15, 16 and 18 are about reading the files, and are only tested.
 
 17. No `takings` correction gives an attendance above 0 to a night that's canceled at that point in
     the list.
@@ -255,6 +256,8 @@ category that the deal lacks or on figures that overflow.
 - That itemizing takes time about in step with the input, by test/large_itemized.py.
 - Reading the three files, including which fields can be null or left out, that a printed signed
   file reads back, and the JSON's field names.
+- That a figure with more than two decimals is refused, that the library reads as the command does,
+  and the names and places in a file's refusal.
 - How large an amount or a total may be.
 - Which field is named when two deals differ.
 - The command itself: which output it prints, its messages and its exit codes.

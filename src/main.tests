@@ -331,7 +331,7 @@ test "a bad correction is refused" with scenarios {
   (correction, message) = each(
     (
       `{"type": "takings", "performance": "sun", "refund": 1}`,
-      `corrections: "[0]": line 1: refund isn't allowed here. Did you mean refunds?`,
+      `corrections: correction 1: "refund": line 1: refund isn't allowed here. Did you mean refunds?`,
     ),
     (
       `{"type": "takings", "performance": "mon", "refunds": 1}`,
@@ -404,7 +404,7 @@ test "a corrected figure that's null is refused" with scenarios {
   expect_refusal(
     "corrections",
     `[{"type": "takings", "performance": "sat", "FIGURE": null}]`.replace("FIGURE", figure),
-    "corrections: \"[0].{figure}\": is null",
+    "corrections: correction 1: \"{figure}\": is null",
   )
 }
 
@@ -787,7 +787,7 @@ test "sales with a dot between thousands are refused" with scenarios {
   expect_refusal(
     "corrections",
     "[{new_sales("fri", "21.000")}]",
-    `corrections: "[0].sales": must have at most 2 digits after the point`,
+    `corrections: correction 1: "sales": must have at most 2 digits after the point`,
   )
 }
 

@@ -68,22 +68,35 @@ fn digits_after_point(text: [u8]) -> Size {
   fraction.skip(0, digits)
 }
 
-// The JSON reader's own path has each name as it's escaped in the file, and cuts a long one short.
-fn explain(error: json.Error, contents: [u8]) -> Text {
-  // This has * for the name of a category, a performance or a bill, and may end in ", line 12".
-  logged = error.logged_path()
-  if not logged.has('*') { return "{error}" }
-  line = logged[logged.find_or_end(',')..]
+// In the JSON reader's path for a log, these mark the name of a category, a performance or a bill,
+// an index, and an escape.
+const misleading = ascii_set(`*[\`)
 
-  var path = ""
+// The JSON reader's own path counts from 0, has each name as it's escaped in the file, and cuts a
+// long one short.
+fn explain(error: json.Error, contents: [u8]) -> Text {
+  logged = error.logged_path()
+  if logged.find_in(misleading) is none { return "{error}" }
+  line = logged[logged.find_or_end(',')..]  // ", line 12", or nothing
+
+  var explanation = "", names = List<Text>()
   for step in path_of(error, contents) {
     match step {
-      :member(name) => path.add(".{printable(name)}")
-      :item(index) => path.add("[{index}]")
+      :member(name) => names.push(printable(name))
+      :item(index) => {
+        // The only lists are a deal's "bonuses", and the corrections, which are a whole file.
+        noun = if names.pop() is none { "correction" } else { "bonus" }
+        explanation.add("{place(names, "")}{noun} {index + 1}: ")
+        names.clear()
+      }
     }
   }
 
-  "\"{path.trim_prefix(".")}{line}\": {error.reason}"
+  "{explanation}{place(names, line)}{error.reason}"
+}
+
+fn place(names: [Text], line: Str) -> Text {
+  if names.is_empty() { "" } else { "\"{names.join(".")}{line}\": " }
 }
 
 fn path_of(error: json.Error, contents: [u8]) -> List<Step> {

@@ -63,6 +63,7 @@ pub type ReopenError =
   | unconfirmed_deal(paid: Payout, payout: Payout)
   | in_correction(index: Size, Refusal)
   | in_corrected_books(Problem)
+  | in_new_bill(index: Size, Problem)  // a problem of the corrected books that this correction made
 
 pub ReopenError is Shown {
   fn text(self) -> Text {
@@ -76,6 +77,8 @@ pub ReopenError is Shown {
           + "If it's the right one, add the deal to the signed file, as \"deal\""
       :in_correction(index, refusal) => "correction {index + 1}: {refusal}"
       :in_corrected_books(problem) => "after the corrections, {problem}"
+      :in_new_bill(index, problem) =>
+        "after the corrections, {problem}. See \"category\" in correction {index + 1}"
     }
   }
 }
@@ -176,9 +179,15 @@ pub fn reopen(deal: Deal, signed: Signed, corrections: [Correction]) -> Reopenin
 
   // A problem is blamed on the books that have it.
   claim if fails :in_signed_books(reason) { has_problem(deal, signed.books, reason) }
-  claim if fails :in_corrected_books(reason) {
+  claim if fails :in_corrected_books(reason) | :in_new_bill(_, reason) {
     can_settle(deal, signed.books)
       and has_problem(deal, corrected(signed.books, corrections), reason)
+  }
+
+  claim if fails :in_new_bill(index, reason) {
+    reason is :unknown_category(bill, _)
+      and corrections.get(index) is some(:new_bill(new))
+      and new.bill == bill
   }
 
   // The company ends up with exactly its revised payout, but for what's carried forward. The money
@@ -250,7 +259,7 @@ pub fn reopen(deal: Deal, signed: Signed, corrections: [Correction]) -> Reopenin
   }
 
   books = corrected(signed.books, corrections)
-  after = settle(deal, books) catch problem { fail :in_corrected_books(problem) }
+  after = settle(deal, books) catch problem { fail traced(problem, corrections) }
 
   // Each side starts from the money that it really has, even if the signed sums were wrong.
   underpaid_at_signing = before.company - signed.paid_to_company
@@ -293,6 +302,18 @@ fn corrected(signed: Books, corrections: [Correction]) -> Books fails ReopenErro
   }
 
   draft.into_books()
+}
+
+// No correction can change a bill's category, so a wrong one is the fault of the one that added it.
+// Any other problem may come of several corrections together.
+fn traced(take problem: Problem, corrections: [Correction]) -> ReopenError {
+  if problem is :unknown_category(bill, _)
+      and corrections.find_where(entry => entry is :new_bill(new) and new.bill == bill)
+        is some(index) {
+    return :in_new_bill(index, problem)
+  }
+
+  :in_corrected_books(problem)
 }
 
 // What a party is left with. The venue's worst case is no takings, the largest payout and the
