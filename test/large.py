@@ -63,3 +63,14 @@ assert carried["payment"] == {"company_owes": 50 * COUNT}
 assert carried["to_sign"]["paid_to_company"] == 450 * COUNT
 save("next", carried["to_sign"])
 assert json.loads(reopen("json", "next", "none"))["payment"] == carried["payment"]
+
+# A third decimal in the very last correction is found, and counted from 1.
+with open("corrections") as file:
+    corrections = json.load(file)
+corrections[-1]["amount"] = "50.000"
+save("slip", corrections)
+command = [os.environ["PROGRAM"], "deal", "signed", "slip"]
+refused = subprocess.run(command, capture_output=True, text=True)
+assert (refused.returncode, refused.stdout) == (1, "")
+assert refused.stderr == (
+    f'reopen: slip: correction {2 * COUNT}: "amount": must have at most 2 digits after the point\n')
