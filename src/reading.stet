@@ -40,11 +40,14 @@ fn decode<T: Json + Owned>(contents: [u8]) -> T fails ReadError {
 // Puts 0.001 for each value that has three digits after its point, in quotes if that was. Returns
 // none if there's no such value.
 fn with_decimals_exposed(contents: [u8]) -> List<u8>? {
+  // Most files have nothing like one anywhere, and this is far quicker than going token by token.
+  if not contents.has('\\') and not has_three_decimals(contents) { return none }
+
   var exposed = List<u8>(), copied: Size = 0, at: Size = 0
   while next_token(contents, at) is some(token) {
     at = token.end
     written = contents[token.start..token.end]
-    if token.kind != :value or not has_three_decimals(written) { continue }
+    if token.kind != :value or not spells_three_decimals(written) { continue }
 
     exposed.extend(contents[copied..token.start])
     exposed.extend(if written.starts_with("\"") { `"0.001"` } else { "0.001" })
@@ -56,16 +59,16 @@ fn with_decimals_exposed(contents: [u8]) -> List<u8>? {
   exposed
 }
 
-const digits = ascii_set("0123456789")
-
-fn has_three_decimals(written: [u8]) -> Bool {
-  if written.has('\\') { return digits_after_point(unquoted(written)) >= 3 }
-  digits_after_point(written) >= 3
+// A string's point and digits may be written as escapes.
+fn spells_three_decimals(value: [u8]) -> Bool {
+  if value.has('\\') { has_three_decimals(unquoted(value)) } else { has_three_decimals(value) }
 }
 
-fn digits_after_point(text: [u8]) -> Size {
-  (_, some(fraction)) = text.cut('.') else return 0
-  fraction.skip(0, digits)
+const digits = ascii_set("0123456789")
+
+fn has_three_decimals(text: [u8]) -> Bool {
+  (_, some(rest)) = text.cut('.') else return false
+  rest.split('.').any(fraction => fraction.skip(0, digits) >= 3)
 }
 
 // In the JSON reader's path for a log, these mark the name of a category, a performance or a bill,
@@ -111,8 +114,8 @@ fn path_of(error: json.Error, contents: [u8]) -> List<Step> {
   path
 }
 
-// Escapes what would break the line or not be seen, as the command does in every other refusal. It
-// uses `system.unquoted_line`, which a library can't.
+// Escapes what would break the line or not be seen, so that a caller gets just what the command
+// prints. The command does that by `system.unquoted_line`, which a library can't use.
 fn printable(name: Str) -> Text {
   var text = ""
   for char in name.chars {
