@@ -63,13 +63,14 @@ None.
   category with a cap of 0. A new bill's category is checked after the last correction, and the
   refusal gives the correction that added it.
 - Canceling a performance refunds nothing by itself. Its unrefunded sales still count as takings.
-- A `takings` correction may repeat the old figure, unless that's a canceled night's attendance above
-  0. If it has no figure, and its performance is unknown too, the unknown performance is reported.
+- A `takings` correction may repeat the old figure, unless that gives a canceled night an audience.
+  If it has no figure, and its performance is unknown too, the unknown performance is reported.
 - Refunds may exceed a performance's sales between two corrections, but not after the last one. That
   refusal, like one of a total that's too large, gives no correction, as several may have led to it.
 - A file that can't be read as a deal or a signed settlement is refused with the name of the
-  category, performance or bill that has the mistake. The name is given whole, without JSON's escapes.
-  As in every refusal, a direction mark or a control character other than a tab is shown by its bytes.
+  category, performance or bill that has the mistake. The name is given whole, without JSON's
+  escapes. As in every refusal, a direction mark or a control character other than a tab is shown by
+  its bytes.
 - A figure's decimals are counted as they're written, whatever its exponent. So `2.125e3` is refused,
   and `21000e-3` is 21.
 - Half a cent of the share is rounded up, to the company.
