@@ -57,6 +57,8 @@ numbered row with figures: `first` and `last` (the corrections that it covers, f
   percentage of its part that the deal gives for its cause. The total is rounded up to a cent.
 - **The company** gets the greater of those two, plus every bonus whose threshold the attendance at
   played performances reaches. **The venue** pays the bills and keeps the rest, which may be a loss.
+- **The supplemental payment** takes the company from what it has been paid to its revised payout.
+  A company that was overpaid pays money back.
 
 ### The minimum payment
 
@@ -74,7 +76,8 @@ The next reopening shows that balance as underpaid or overpaid at signing, and c
 own. If no later reopening takes the balance to the minimum, it's never paid.
 
 **The guarantee never waits.** If the company has been paid less than its surviving guarantee, the
-venue pays the whole balance, however small it is.
+venue pays the whole balance, however small it is. The statement and the JSON show that as they do
+any other payment, with no word about the minimum.
 
 [NOTES.md](NOTES.md) lists the choices that the spec left open.
 
@@ -92,7 +95,8 @@ A refusal counts corrections and bonuses from 1, as in `correction 5: "amount"` 
   performance and every bill, each under a name of your choice. `refunds` and `canceled` are optional.
   It may also hold `"deal"`, a whole deal in the deal file's form. `--print signed`, and `to_sign`
   in the JSON, always hold the deal that was given.
-- **The corrections** are applied in order. Each gives the new figure, and not the difference.
+- **The corrections** are applied in order. Each gives the new figure, and not the difference, and
+  may repeat the figure that's already in the books.
 
 | `type` | Fields | Meaning |
 |-|-|-|
@@ -121,7 +125,8 @@ and a signed file may have both "fees" and "Fees".
 - If the deals match, a wrong `paid_to_company` counts toward the balance. To amend a deal, or to
   agree on a minimum later, change it in both files.
 - If the signed settlement holds no deal, `paid_to_company` has to be exactly what the given deal
-  pays on the signed books. If it isn't, and the deal is the right one, add it to the signed file.
+  pays on the signed books, even with a minimum payment. If it isn't, and the deal is the right one,
+  add it to the signed file.
 
 ## The library
 
@@ -183,37 +188,31 @@ The numbers are those of the rules in [NOTES.md](NOTES.md).
 5. What the company was paid, the payment and the balance carried forward add up to the revised
    payout. An amount that's paid or carried is above zero. With no corrections, a settlement that was
    right moves no money. Corrections that are entered again, on the signed settlement that they just
-   produced, are refused or move no money.
+   produced, are refused or move no money. No new bill has a name that counts as the same as another
+   bill's.
 6. Every correction is applied in its turn, sets each figure that it gives, and changes nothing
    else. It's refused exactly when it names a performance or a bill that isn't there, gives no
-   figure, breaks rule 17, adds a bill whose name is taken, or raises a bill. The first such
+   figure, adds a bill whose name is taken, raises a bill, or is a `takings` correction that gives an
+   attendance above 0 to a night that's canceled at that point in the list. The first such
    correction is the one reported. No bill is dropped, raised, or given another date or category.
 7. If the signed settlement holds a deal, any other deal is refused, whatever the books say. If it
    holds none, the reopening goes ahead only if the given deal pays exactly what was paid.
 8. The settlement that a reopening gives to be signed holds its deal, and can be reopened under it.
    With no corrections, that moves no money and carries the same balance. An older settlement that
    holds no deal, and was paid in full, can also be reopened with no money moving.
-9. No new bill has a name that counts as the same as another bill's. Which names count as the same
-   is only tested.
-10. When itemizing, the signed totals, anything underpaid or overpaid at signing, and the
-    corrections' rows add up to the revised totals. At each row with figures, the running totals and
-    the basis are those of a reopening that stopped there. A correction has no figures exactly when
-    such a reopening would be refused, and the next row with figures then counts it.
-11. When itemizing, each bill is listed once, by date, and one that's on time gets what those above
-    it left of its cap. Its parts add up to its amount, and a category's bills add up to its allowed,
-    above-cap and late expenses.
-12. Itemizing never changes the reopening, or a refusal.
-13. The figures of rules 10 and 11 are those of the reopening's own deal and corrections. That the
-    text matches them is only tested.
-14. A balance that's carried forward is under the minimum, however many reopenings there have been.
+9. Itemizing never changes the reopening or a refusal, and its figures are those of the reopening's
+   own deal and corrections.
+   - The signed totals, anything underpaid or overpaid at signing, and the corrections' rows add up
+     to the revised totals. At each row with figures, the running totals and the basis are those of
+     a reopening that stopped there. A correction has no figures exactly when such a reopening would
+     be refused, and the next row with figures then counts it.
+   - Each bill is listed once, by date, and one that's on time gets what those above it left of its
+     cap. Its parts add up to its amount, and a category's bills add up to its allowed, above-cap
+     and late expenses.
+10. A balance that's carried forward is under the minimum, however many reopenings there have been.
     It's carried exactly when it's under the minimum and the company has been paid its surviving
     guarantee, and is otherwise paid whole. It isn't recorded as paid, and the next reopening counts
     it once.
-
-Rules 15, 16 and 18 are about reading the files, and are only tested.
-
-17. No `takings` correction gives an attendance above 0 to a night that's canceled at that point in
-    the list.
 
 These are proved too:
 
@@ -256,8 +255,9 @@ category that the deal lacks or on figures that overflow.
 - That itemizing takes time about in step with the input, by test/large_itemized.py.
 - Reading the three files, including which fields can be null or left out, that a printed signed
   file reads back, and the JSON's field names.
-- That a figure with more than two decimals is refused, that the library reads as the command does,
-  and the names and places in a file's refusal.
+- Rules 11 to 13: that the library reads as the command does, that a figure with more than two
+  decimals is refused, and the names and places in a file's refusal.
+- Which bills' names count as the same.
 - How large an amount or a total may be.
 - Which field is named when two deals differ.
 - The command itself: which output it prints, its messages and its exit codes.
