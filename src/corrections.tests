@@ -1,4 +1,4 @@
-import ./samples { bill, march, sample_books }
+import ./samples { bill, canceled, overtime, refunds, sample_books }
 
 fn corrected(corrections: [Correction]) -> Books {
   var draft = Draft(sample_books())
@@ -6,13 +6,8 @@ fn corrected(corrections: [Correction]) -> Books {
   draft.books
 }
 
-fn overtime() -> Correction {
-  :new_bill(NewBill { bill: "overtime", category: "stagehands", amount: 900, submitted: march(20) })
-}
-
 test "corrected takings replace the figures that are given, and keep the others" {
-  refunds = Correction.takings(NewTakings { performance: "sat", refunds: 800 })
-  expect corrected([refunds, refunds]).performances["sat"]
+  expect corrected([refunds("sat", 800), refunds("sat", 800)]).performances["sat"]
     == Performance { sales: 25_500, refunds: 800, attendance: 500 }
 
   others = Correction.takings(NewTakings { performance: "sat", sales: 26_000, attendance: 0 })
@@ -32,22 +27,22 @@ test "corrected takings need a figure, even if it's the old one" {
 }
 
 test "correcting a canceled night's takings leaves it canceled" {
-  storm = Correction.canceled(Canceled { performance: "sun", cause: :force_majeure })
+  storm = canceled("sun", :force_majeure)
   recount = NewTakings { performance: "sun", sales: 14_000, refunds: 900, attendance: 0 }
   expect corrected([storm, :takings(recount)]).performances["sun"]
     == Performance { sales: 14_000, refunds: 900, attendance: 0, canceled: :force_majeure }
 }
 
 test "corrected takings give no audience to a canceled night, even the one that's recorded" {
-  canceled = Correction.canceled(Canceled { performance: "sun", cause: each(Cause.all) })
+  cancellation = canceled("sun", each(Cause.all))
   recount = Correction.takings(NewTakings { performance: "sun", attendance: each(1, 300) })
-  expect corrected([canceled, recount]) fails :audience_while_canceled("sun")
-  expect corrected([recount, canceled]).performances["sun"].canceled is not none
+  expect corrected([cancellation, recount]) fails :audience_while_canceled("sun")
+  expect corrected([recount, cancellation]).performances["sun"].canceled is not none
 }
 
 test "the last ruling on a performance stands" {
-  storm = Correction.canceled(Canceled { performance: "sun", cause: :force_majeure })
-  roof = Correction.canceled(Canceled { performance: "sun", cause: :venue })
+  storm = canceled("sun", :force_majeure)
+  roof = canceled("sun", :venue)
   played = Correction.played(Played { performance: "sun", attendance: 250 })
   expect corrected([storm, roof]).performances["sun"].canceled == :venue
   expect corrected([storm, played]).performances["sun"]
@@ -55,8 +50,9 @@ test "the last ruling on a performance stands" {
 }
 
 test "a bill can be added only once" {
-  expect corrected([overtime()]).bills["overtime"] == bill("stagehands", 900, 20)
-  expect corrected([overtime(), overtime()]) fails :duplicate_bill("overtime")
+  added = overtime(900, 20)
+  expect corrected([added]).bills["overtime"] == bill("stagehands", 900, 20)
+  expect corrected([added, added]) fails :duplicate_bill("overtime")
 }
 
 test "a bill can be reduced, but not raised" {
@@ -70,9 +66,7 @@ test "a bill can be reduced, but not raised" {
 
 test "a correction to something that isn't in the books is refused" {
   expect corrected([:takings(NewTakings { performance: "mon" })]) fails :unknown_performance("mon")
-  expect corrected([
-    :canceled(Canceled { performance: "mon", cause: :venue }),
-  ]) fails :unknown_performance("mon")
+  expect corrected([canceled("mon", :venue)]) fails :unknown_performance("mon")
   expect corrected([
     :played(Played { performance: "mon", attendance: 1 }),
   ]) fails :unknown_performance("mon")

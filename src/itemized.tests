@@ -1,23 +1,11 @@
-import ./corrections { NewBill, NewTakings }
-import ./money { Amount }
-import ./samples { march, sample_books, sample_deal }
-
-fn closing_night() -> Signed { Signed { paid_to_company: 36_000, books: sample_books() } }
-
-fn refunds(performance: Str, total: Amount) -> Correction {
-  :takings(NewTakings { performance, refunds: total })
-}
-
-fn overtime(category: Str) -> Correction {
-  :new_bill(NewBill { bill: "overtime", category, amount: 1_000, submitted: march(9) })
-}
+import ./samples { closing_night, overtime, refunds, sample_deal }
 
 fn steps(corrections: [Correction]) -> List<Step> {
   itemize(sample_deal(), closing_night(), corrections).effects.map(effect => effect.step)
 }
 
 test "a correction's figures depend on those before it" {
-  (refund, bill) = (refunds("sat", 10_500), overtime("stagehands"))
+  (refund, bill) = (refunds("sat", 10_500), overtime(1_000, 9))
   expect steps([refund, bill]).map(step => (step.company, step.venue, step.basis))
     == [(-5_000, -5_000, :guarantee), (0, -1_000, :guarantee)]
   expect steps([bill, refund]).map(step => (step.company, step.venue, step.basis))
@@ -25,7 +13,7 @@ test "a correction's figures depend on those before it" {
 }
 
 test "a step covers the corrections that left books which couldn't be settled" {
-  expect steps([refunds("sun", 15_001), overtime("stagehands"), refunds("sun", 100)]) == [
+  expect steps([refunds("sun", 15_001), overtime(1_000, 9), refunds("sun", 100)]) == [
     Step {
       first: 1,
       last: 3,
@@ -44,7 +32,7 @@ test "a mistake at signing is no part of the first step" {
 }
 
 test "itemizing changes no payment" {
-  corrections = [refunds("sat", 1_500), overtime("ticketing")]
+  corrections = [refunds("sat", 1_500), overtime(1_000, 9, "ticketing")]
   expect itemize(sample_deal(), closing_night(), corrections).reopening
     == reopen(sample_deal(), closing_night(), corrections)
 }
@@ -52,7 +40,7 @@ test "itemizing changes no payment" {
 test "itemizing changes no refusal" {
   corrections = [
     refunds("sat", 1_500),
-    each(refunds("mon", 1), refunds("sun", 15_001), overtime("tv")),
+    each(refunds("mon", 1), refunds("sun", 15_001), overtime(1_000, 9, "tv")),
   ]
   deal = each(sample_deal(), Deal { ..sample_deal(), share: 71 })
   expect reopen(deal, closing_night(), corrections) fails plain

@@ -2,14 +2,11 @@
 import server/scenarios { CommandResult, run_command, start_command, write_file }
 import ./corrections { Correction }
 import ./deal { Bonus, Deal }
+import ./example_files {
+  deal_with_minimum, example_corrections, example_deal, example_itemized, example_reopening,
+  example_signed, example_statement, new_bill_json, new_sales_json, signed_with,
+}
 import ./reopening { Signed }
-
-const example_deal: Str = embed "../example/deal.json"
-const example_signed: Str = embed "../example/signed.json"
-const example_corrections: Str = embed "../example/corrections.json"
-const example_statement: Str = embed "../example/statement.txt"
-const example_itemized: Str = embed "../example/itemized.txt"
-const example_reopening: Str = embed "../example/reopening.json"
 
 fn with_example(scene: fn()) {
   scenarios.run(main, autostart: false, () => {
@@ -18,11 +15,6 @@ fn with_example(scene: fn()) {
     write_file("corrections", example_corrections)
     scene()
   })
-}
-
-// The example's signed file, with this text as its "deal".
-fn signed_with(deal: Str) -> Text {
-  "{example_signed.trim_end().trim_suffix("}")}, \"deal\": {deal}}"
 }
 
 fn printed_json(files: Str) -> reopening.Reopening {
@@ -354,17 +346,11 @@ test "a bad correction is refused" with scenarios {
   expect_refusal("corrections", "[{correction}]", message)
 }
 
-fn new_bill(name: Str, amount: Int) -> Text {
-  `{"type": "new_bill", "bill": "NAME", "category": "ticketing", "amount": AMOUNT, "submitted": "2026-03-08"}`
-    .replace("AMOUNT", "{amount}")
-    .replace("NAME", name)
-}
-
 test "a bill that's entered again with other capitals or spaces is refused" with scenarios {
   name = each("Fees", " FEES ", "fees  ")
   expect_refusal(
     "corrections",
-    "[{new_bill(name, 1_500)}]",
+    "[{new_bill_json(name, 1_500)}]",
     "correction 1: bill \"{name}\" is already in the books, as \"fees\"",
   )
 }
@@ -373,7 +359,7 @@ test "so is one that respells a bill which the same list added and withdrew" wit
   withdrawal = `{"type": "reduced_bill", "bill": "INV-104", "amount": 0}`
   expect_refusal(
     "corrections",
-    "[{new_bill("INV-104", 80)}, {withdrawal}, {new_bill("inv-104", 80)}]",
+    "[{new_bill_json("INV-104", 80)}, {withdrawal}, {new_bill_json("inv-104", 80)}]",
     `correction 3: bill "inv-104" is already in the books, as "INV-104"`,
   )
 }
@@ -383,7 +369,7 @@ test "a signed file with two spellings of a bill still opens" with scenarios {
   withdrawal = `{"type": "reduced_bill", "bill": "Fees", "amount": 0}`
   with_example(() => {
     write_file("signed", example_signed.replace(`"fees"`, twice).replace("26600.00", "25550"))
-    write_file("corrections", "[{withdrawal}, {new_bill("fees 2", 100)}]")
+    write_file("corrections", "[{withdrawal}, {new_bill_json("fees 2", 100)}]")
     expect printed_json("deal signed corrections").payment == :venue_pays(980)
   })
 }
@@ -495,11 +481,6 @@ test "books that can't be settled after the last correction are refused, itemize
   })
 }
 
-// The example's deal, with this text as its "minimum_payment".
-fn deal_with_minimum(minimum: Str) -> Text {
-  "{example_deal.trim_end().trim_suffix("}")}, \"minimum_payment\": {minimum}}"
-}
-
 test "a minimum that isn't an amount is refused" with scenarios {
   (minimum, reason) = each(
     ("-0.01", "must be 0 to 10000000000000000"),
@@ -526,7 +507,7 @@ test "a minimum of 0 equals none, and isn't printed" with scenarios {
   command = "deal signed corrections --print {each("statement", "json", "signed")}"
   with_example(() => {
     write_file("signed", signed_with(example_deal))
-    write_file("corrections", "[{new_bill("postage", 6)}]")
+    write_file("corrections", "[{new_bill_json("postage", 6)}]")
     without = run_command(command)
     expect without.exit_code == 0 and not without.stdout.contains("minimum")
 
@@ -576,21 +557,15 @@ test "one more small bill is carried forward" with scenarios {
     """
   with_example(() => {
     write_file("deal", deal_with_minimum("25"))
-    write_file("corrections", "[{new_bill("postage", 6)}]")
+    write_file("corrections", "[{new_bill_json("postage", 6)}]")
     expect run_command("deal signed corrections") == CommandResult { stdout: expected + "\n" }
   })
-}
-
-fn new_sales(performance: Str, sales: Str) -> Text {
-  `{"type": "takings", "performance": "NAME", "sales": SALES}`
-    .replace("SALES", sales)
-    .replace("NAME", performance)
 }
 
 test "carrying a balance changes only the payment and what's to be signed" with scenarios {
   (correction, payout, pays, owes, paid_sentence, owed_sentence) = each(
     (
-      new_bill("postage", 6),
+      new_bill_json("postage", 6),
       "26595.80",
       `"company_repays": 4.20`,
       `"company_owes": 4.20`,
@@ -598,7 +573,7 @@ test "carrying a balance changes only the payment and what's to be signed" with 
       "Lantern Players owes Harbor Arts Center 4.20",
     ),
     (
-      new_sales("fri", "20035.7"),
+      new_sales_json("fri", "20035.7"),
       "26624.99",
       `"venue_pays": 24.99`,
       `"venue_owes": 24.99`,
@@ -633,7 +608,7 @@ test "carrying a balance changes only the payment and what's to be signed" with 
 fn with_carried_balance(scene: fn()) {
   with_example(() => {
     write_file("deal", deal_with_minimum("25"))
-    write_file("corrections", "[{new_sales("fri", "20035.7")}]")
+    write_file("corrections", "[{new_sales_json("fri", "20035.7")}]")
     write_file("signed", run_command("deal signed corrections --print signed").stdout)
     scene()
   })
@@ -726,7 +701,7 @@ test "one more cent takes a carried balance to the minimum, and it's paid whole"
     Harbor Arts Center pays Lantern Players 25.00.
     """
   with_carried_balance(() => {
-    write_file("corrections", "[{new_sales("sat", "25500.02")}]")
+    write_file("corrections", "[{new_sales_json("sat", "25500.02")}]")
     expect run_command("deal signed corrections --itemize")
       == CommandResult { stdout: expected + "\n" }
   })
@@ -759,7 +734,7 @@ fn full_files() -> List<(Text, Text)> {
   [
     ("deal", deal_with_minimum("25")),
     ("signed", signed_with(deal_with_minimum("25"))),
-    ("corrections", example_corrections.replace("[", "{played} {new_sales("fri", "21000")},")),
+    ("corrections", example_corrections.replace("[", "{played} {new_sales_json("fri", "21000")},")),
   ]
 }
 
@@ -786,7 +761,7 @@ test "the library accepts and refuses a file just as the command does" with scen
 test "sales with a dot between thousands are refused" with scenarios {
   expect_refusal(
     "corrections",
-    "[{new_sales("fri", "21.000")}]",
+    "[{new_sales_json("fri", "21.000")}]",
     `corrections: correction 1: "sales": must have at most 2 digits after the point`,
   )
 }
@@ -959,11 +934,11 @@ fn expect_counted_from_one(texts: [Text], file: Str, start: Str, end: Str, place
   }
 }
 
-type Few<T> = List<T> where it.size <= 4
+type ShortList<T> = List<T> where it.size <= 4
 
 test "any mistake in a correction or a bonus is reported with its field, and its place from 1" (
-  corrections: Few<Correction>,
-  bonuses: Few<Bonus>,
+  corrections: ShortList<Correction>,
+  bonuses: ShortList<Bonus>,
   has_byte_order_mark: Bool,
 ) {
   mark = if has_byte_order_mark { "\u{FEFF}" } else { "" }

@@ -8,7 +8,7 @@ import ./itemized { itemize }
 import ./money { Percent, Usd }
 import ./reopening { Payment, Signed, reopen }
 import ./samples { march, sample_deal }
-import ./statement { itemized_statement, statement }
+import ./statement { itemized_statement, single_spaced, statement }
 
 type Cents = Int where 0 <= it <= 60
 type Seats = Int where 0 <= it <= 5
@@ -312,7 +312,7 @@ test "a series of reopenings agrees with the model" (
     expect reopened.venue.signed.units == was.company + was.venue - paid
     expect reopened.to_sign.books == real_books(run)
 
-    printed = statement(reopened).lines().map(text => text.words().list().join(" "))
+    printed = single_spaced(statement(reopened))
     expect printed.filter(text => not text.is_empty()) == model_statement(terms, was, now, paid)
 
     expected_carry = if is_carried(terms, now, paid) { now.company - paid } else { 0 }
@@ -523,8 +523,6 @@ test "an itemized statement agrees with the model" (
 
   deal = real_deal(terms)
   signed = Signed { paid_to_company: Usd.units(paid), books: real_books(closing_night), deal }
-  printed = itemized_statement(itemize(deal, signed, account.corrections))
-    .lines()
-    .map(text => text.words().list().join(" "))
+  printed = single_spaced(itemized_statement(itemize(deal, signed, account.corrections)))
   expect printed.filter(text => not text.is_empty()) == expected
 }

@@ -1,20 +1,7 @@
-import ./corrections { Canceled, NewBill, NewTakings, ReducedBill }
-import ./deal { Cause }
+import ./corrections { NewBill, NewTakings, ReducedBill }
 import ./money { Amount }
-import ./samples { bill, march, sample_books, sample_deal }
-
-fn closing_night() -> Signed { Signed { paid_to_company: 36_000, books: sample_books() } }
-
-fn refunds(performance: Str, total: Amount) -> Correction {
-  :takings(NewTakings { performance, refunds: total })
-}
-
-fn canceled(performance: Str, cause: Cause) -> Correction {
-  :canceled(Canceled { performance, cause })
-}
-
-fn stagehands(amount: Amount, day: Int) -> Correction {
-  :new_bill(NewBill { bill: "overtime", category: "stagehands", amount, submitted: march(day) })
+import ./samples {
+  bill, canceled, closing_night, march, overtime, refunds, sample_books, sample_deal,
 }
 
 test "more refunds are shared, and the company repays its part" {
@@ -31,13 +18,13 @@ test "a repayment stops at the guarantee" {
 }
 
 test "a late stagehand bill changes only the venue's side" {
-  reopened = reopen(sample_deal(), closing_night(), [stagehands(800, 23)])
+  reopened = reopen(sample_deal(), closing_night(), [overtime(800, 23)])
   expect reopened.payment == :nothing
   expect reopened.venue.change == -800
 }
 
 test "a bill that's late or past the cap costs the company nothing, wherever it's entered" {
-  var corrections: List<Correction> = [refunds("sat", 1_500), stagehands(1_000, 9)]
+  var corrections: List<Correction> = [refunds("sat", 1_500), overtime(1_000, 9)]
   submitted = march(each(1, 23))
   corrections.insert(
     each(0..=2),
@@ -49,16 +36,16 @@ test "a bill that's late or past the cap costs the company nothing, wherever it'
 
 test "a bill that runs over its cap is shared only as far as the cap" {
   excess: Amount = each(0, 0.01, 50_000)
-  reopened = reopen(sample_deal(), closing_night(), [stagehands(1_000 + excess, 9)])
+  reopened = reopen(sample_deal(), closing_night(), [overtime(1_000 + excess, 9)])
   expect (reopened.payment, reopened.venue.change) == (:company_repays(700), -300 - excess)
 }
 
 test "a new bill that's then reduced costs the company only what's on time and under the cap" {
   reduced = Correction.reduced_bill(ReducedBill { bill: "overtime", amount: 1_500 })
-  late = reopen(sample_deal(), closing_night(), [stagehands(9_000, 23), reduced])
+  late = reopen(sample_deal(), closing_night(), [overtime(9_000, 23), reduced])
   expect (late.payment, late.venue.change) == (:nothing, -1_500)
 
-  over_cap = reopen(sample_deal(), closing_night(), [stagehands(9_000, 9), reduced])
+  over_cap = reopen(sample_deal(), closing_night(), [overtime(9_000, 9), reduced])
   expect (over_cap.payment, over_cap.venue.change) == (:company_repays(700), -800)
 }
 
@@ -114,7 +101,7 @@ test "the books only have to make sense after the last correction" {
 
 test "a correction sees the ones before it, and the first bad one is reported" {
   reduced = Correction.reduced_bill(ReducedBill { bill: "overtime", amount: 100 })
-  added = stagehands(800, 9)
+  added = overtime(800, 9)
   expect reopen(sample_deal(), closing_night(), [added, reduced]).payment == :company_repays(70)
 
   out_of_order = [reduced, added, added]
@@ -131,8 +118,8 @@ test "a failure says where the problem is" {
     [],
   ) fails :in_signed_books(:wrong_performance_count(4, 3))
   expect reopen(sample_deal(), closing_night(), [
-    stagehands(1, 9),
-    stagehands(1, 9),
+    overtime(1, 9),
+    overtime(1, 9),
   ]) fails :in_correction(1, :duplicate_bill("overtime"))
   expect reopen(sample_deal(), closing_night(), [refunds("sun", 16_000)]) fails :in_corrected_books(
     :refunds_exceed_sales("sun")
@@ -152,8 +139,9 @@ const invoices: [[Str; 3]; 8] = [
 ]
 
 type Invoice = Int where 0 <= it < 8
-type Few = Int where 0 <= it < 3
-data Spelling { invoice: Invoice, capitals: Few, before: Few, after: Few }
+type Column = Int where 0 <= it < 3
+type Spaces = Int where 0 <= it < 3
+data Spelling { invoice: Invoice, capitals: Column, before: Spaces, after: Spaces }
 
 fn Spelling.name(self) -> Text {
   " ".repeat(@before) + invoices[@invoice][@capitals] + " ".repeat(@after)

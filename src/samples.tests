@@ -1,8 +1,10 @@
-// A deal and its books, for the other tests to vary.
+// A deal, its books and some corrections, for the other tests to vary.
 import time
 import ./books { Bill, Books, Performance }
-import ./deal { Bonus, CancellationTerms, Category, Deal }
+import ./corrections { Canceled, Correction, NewBill, NewTakings }
+import ./deal { Bonus, CancellationTerms, Category, Cause, Deal }
 import ./money { Amount }
+import ./reopening { Signed }
 
 pub fn march(day: Int) -> time.Date { time.Date.of(2026, 3, day) else panic("not a day in March") }
 
@@ -43,4 +45,19 @@ pub fn sample_books() -> Books {
       ("fees", bill("ticketing", 1_500, 8)),
     ]),
   }
+}
+
+// The share and one bonus were paid.
+pub fn closing_night() -> Signed { Signed { paid_to_company: 36_000, books: sample_books() } }
+
+pub fn refunds(performance: Str, total: Amount) -> Correction {
+  :takings(NewTakings { performance, refunds: total })
+}
+
+pub fn canceled(performance: Str, cause: Cause) -> Correction {
+  :canceled(Canceled { performance, cause })
+}
+
+pub fn overtime(amount: Amount, day: Int, category: Str = "stagehands") -> Correction {
+  :new_bill(NewBill { bill: "overtime", category, amount, submitted: march(day) })
 }

@@ -4,13 +4,18 @@ import ./deal { Bonus, Category }
 import ./itemized { itemize }
 import ./money { max_amount }
 import ./reopening { Signed, reopen }
-import ./samples { march, sample_books, sample_deal }
+import ./samples { closing_night, march, sample_books, sample_deal }
 import ./settlement { Payout }
 
-// The statement's lines, with single spaces between the columns. The right payout is 36,000.
+// A statement's lines, with single spaces between the columns.
+pub fn single_spaced(printed: Str) -> List<Text> {
+  printed.lines().map(text => text.words().list().join(" "))
+}
+
+// The right payout is 36,000.
 fn lines_after_paying(deal: Deal, paid_to_company: Payout) -> List<Text> {
   reopened = reopen(deal, Signed { paid_to_company, books: sample_books(), deal }, [])
-  statement(reopened).lines().map(text => text.words().list().join(" "))
+  single_spaced(statement(reopened))
 }
 
 test "a correct settlement needs no payment" {
@@ -41,7 +46,7 @@ test "a balance that's carried forward names the party that owes it first" {
 }
 
 test "a statement has the names and the terms of the deal that was reopened" {
-  reopened = reopen(sample_deal(), Signed { paid_to_company: 36_000, books: sample_books() }, [])
+  reopened = reopen(sample_deal(), closing_night(), [])
   printed = statement(reopened)
   expect ["The Tempest", "Lantern Players", "Share at 70%"].all(text => printed.contains(text))
 }
@@ -126,11 +131,12 @@ test "the itemized tables show names as the expenses table does" {
 }
 
 test "a line under a row is never under the figures, even if it's wider than every label" {
-  signed = Signed { paid_to_company: 36_000, books: sample_books() }
   filling = NewBill { bill: "a", category: "marketing", amount: 500, submitted: march(22) }
   more = NewBill { ..filling, bill: "b", amount: 1 }
-  printed =
-    itemized_statement(itemize(sample_deal(), signed, [:new_bill(filling), :new_bill(more)]))
+  printed = itemized_statement(itemize(sample_deal(), closing_night(), [
+    :new_bill(filling),
+    :new_bill(more),
+  ]))
   expect printed.contains("""
     Corrections                    Takings      Bills    Company      Venue  Basis
       As signed                  60,000.00  10,000.00  36,000.00  14,000.00  share

@@ -1,13 +1,11 @@
 // Whole itemized statements, as the owner worded them. The example's own is in main.tests.
 import ./deal { Deal }
+import ./example_files { example_deal, example_signed }
 import ./itemized { itemize }
 import ./reading { read_corrections, read_deal, read_signed }
 import ./reopening { Signed, reopen }
 import ./settlement { Payout }
 import ./statement { itemized_statement, statement }
-
-const example_deal: Str = embed "../example/deal.json"
-const example_signed: Str = embed "../example/signed.json"
 
 // The itemized statement is the plain one, with `ending` in place of its last sentence.
 fn expect_ending(deal: Deal, signed: Signed, corrections_json: Str, ending: Str) {
