@@ -1,6 +1,6 @@
-// These tests run the real main on a simulated machine.
+// The command itself: its outputs, options and exit codes. Other files' tests also use the helpers
+// here, to run the real main on a simulated machine.
 import server/scenarios { CommandResult, run_command, start_command, write_file }
-import ./corrections { Correction }
 import ./deal { Bonus, Deal }
 import ./example_files {
   deal_with_minimum, example_corrections, example_deal, example_itemized, example_reopening,
@@ -8,7 +8,8 @@ import ./example_files {
 }
 import ./reopening { Signed }
 
-fn with_example(scene: fn()) {
+// Runs the scene with the example's files, as "deal", "signed" and "corrections".
+pub fn with_example(scene: fn()) {
   scenarios.run(main, autostart: false, () => {
     write_file("deal", example_deal)
     write_file("signed", example_signed)
@@ -17,12 +18,12 @@ fn with_example(scene: fn()) {
   })
 }
 
-fn printed_json(files: Str) -> reopening.Reopening {
+pub fn printed_json(files: Str) -> reopening.Reopening {
   json.decode_strict<reopening.Reopening>(run_command("{files} --print json").stdout)
 }
 
 // Overwrites one of the example's files, and expects the command to refuse it.
-fn expect_refusal(file: Str, contents: Str, message: Str) {
+pub fn expect_refusal(file: Str, contents: Str, message: Str) {
   with_example(() => {
     write_file(file, contents)
     expect run_command("deal signed corrections")
@@ -132,191 +133,8 @@ test "a reopening isn't read back without its deal" {
   expect json.decode_strict<reopening.Reopening>(document.json()) fails json.Error { .. }
 }
 
-test "a signed deal that's null is refused" with scenarios {
-  expect_refusal("signed", signed_with("null"), `signed: "deal": is null`)
-}
-
-test "a signed file can still have null for no cap, and for not canceled" {
-  expect fields_that_may_be<Signed>(:null, signed_with(example_deal))
-    == Set.of<Text>(["cap", "canceled"])
-}
-
 test "any signed settlement reads back as it was printed" (signed: Signed) {
   expect read_signed(as_json(signed)) == signed
-}
-
-type Spoiled = null | left_out | negative | misspelled
-
-// Returns a copy of the document for each of its fields, at any depth, with that field spoiled.
-// Each copy comes with the field's name.
-fn with_each_field(how: Spoiled, document: json.Tree) -> List<(Text, json.Tree)> {
-  var copies = List<(Text, json.Tree)>()
-  match document {
-    :list(items) => for item in items {
-      for (field, changed) in with_each_field(how, item) { copies.push((field, :list([changed]))) }
-    }
-    :object(members) => for at, name in members.names {
-      var spoiled = copy document
-      match how {
-        :null => _ = spoiled.put(name, :null)
-        :left_out => _ = spoiled.remove(name)
-        :negative => _ = spoiled.put(name, json.from_int(-1))
-        :misspelled => _ = spoiled.put("{name}x", spoiled.remove(name) else never)
-      }
-
-      if how != :negative or members.values[at] is :number(_) { copies.push((name, spoiled)) }
-      for (field, changed) in with_each_field(how, members.values[at]) {
-        var parent = copy document
-        _ = parent.put(name, changed)
-        copies.push((field, parent))
-      }
-    }
-    else => {}
-  }
-
-  copies
-}
-
-// The names of the fields that can be spoiled, and the text still be read as a T.
-fn fields_that_may_be<T: Json + Owned>(how: Spoiled, text: Str) -> Set<Text> {
-  var fields = Set<Text>()
-  for (field, document) in with_each_field(how, json.parse(text).tree()) {
-    _ = json.decode_strict<T>(document.json()) catch _ { continue }
-    fields.add(field)
-  }
-
-  fields
-}
-
-// Anywhere else, a figure that was lost on its way to the file would pass for one that's unchanged.
-test "null is read only as no cap, or as not canceled" (
-  deal: Deal,
-  signed: Signed,
-  corrections: List<Correction>,
-) {
-  expect fields_that_may_be<Deal>(:null, as_json(deal)).all(field => field == "cap")
-  expect fields_that_may_be<Signed>(:null, as_json(signed))
-    .all(field => field is "cap" | "canceled")
-  expect fields_that_may_be<List<Correction>>(:null, as_json(corrections)).is_empty()
-}
-
-// With a default for "paid_to_company", say, a file without it would pay for the whole run again.
-// A whole category, performance or bill isn't a field, but the example's names look like them.
-test "only the optional fields can be left out" {
-  expect fields_that_may_be<Deal>(:left_out, example_deal)
-    == Set.of<Text>(["bonuses", "stagehands", "marketing", "ticketing"])
-  expect fields_that_may_be<Signed>(:left_out, example_signed)
-    == Set.of<Text>(["refunds", "canceled", "fri", "sat", "sun", "crew", "radio", "fees"])
-  expect fields_that_may_be<Signed>(:left_out, signed_with(example_deal))
-    == fields_that_may_be<Signed>(:left_out, example_signed)
-      .union(fields_that_may_be<Deal>(:left_out, example_deal))
-      .union(Set.of<Text>(["deal"]))
-  expect fields_that_may_be<List<Correction>>(:left_out, example_corrections)
-    == Set.of<Text>(["refunds", "attendance"])
-
-  played = `{"type": "played", "performance": "sun", "attendance": 598}`
-  expect fields_that_may_be<Correction>(:left_out, played).is_empty()
-}
-
-// The reasons for refusing each of the value's numbers, when it alone is negative.
-fn reasons_against_negatives<T: Json + Owned>(value: T) -> List<Text> {
-  var reasons = List<Text>()
-  for (_, document) in with_each_field(:negative, json.parse(as_json(value)).tree()) {
-    _ = json.decode_strict<T>(document.json()) catch e {
-      reasons.push("{e.reason}")
-      continue
-    }
-
-    reasons.push("it was accepted")
-  }
-
-  reasons
-}
-
-test "any number that's negative is refused with its range" (
-  signed: Signed,
-  corrections: List<Correction>,
-) {
-  for reason in reasons_against_negatives(signed) + reasons_against_negatives(corrections) {
-    expect reason.starts_with("must be 0 to ") or reason.starts_with("must be at least ")
-  }
-}
-
-test "a bad deal is refused" with scenarios {
-  (good, bad, message) = each(
-    (
-      `"cap": 6000`,
-      `"cpa": 6000`,
-      `deal: "expenses.stagehands.cpa": line 11: cpa isn't allowed here. Did you mean cap?`,
-    ),
-    (
-      `"cap": 6000.00`,
-      "",
-      `deal: "expenses.stagehands, line 11": must have a "cap", or "cap": null for none`,
-    ),
-    (`"share": 70`, `"share": 100.01`, `deal: "share": must be 0 to 100`),
-    ("30000.00", "30000.001", `deal: "guarantee": must have at most 2 digits after the point`),
-    ("30000.00", "-1", `deal: "guarantee": must be 0 to 10000000000000000`),
-    ("2026-03-22", "2026-02-30", `deal: "expense_deadline": must be a date, such as 2026-01-02`),
-    (`"performances": 3`, `"performances": 0`, `deal: "performances": must be at least 1`),
-    (
-      `"performances": 3`,
-      `"performances": 4`,
-      "in the signed settlement, the deal schedules 4 performances, but the books list 3, counting canceled ones",
-    ),
-    (
-      `"marketing"`,
-      `"posters"`,
-      `in the signed settlement, bill "radio" is for "marketing", which isn't one of the deal's expenses`,
-    ),
-  )
-  expect_refusal("deal", example_deal.replace(good, bad), message)
-}
-
-test "a missing cap is reported with its category" with scenarios {
-  expect_refusal(
-    "deal",
-    example_deal.replace(`{ "cap": 4000.00 }`, `{}`),
-    `deal: "expenses.marketing, line 12": must have a "cap", or "cap": null for none`,
-  )
-}
-
-test "a mistake under a name of the manager's choice is reported with that name" with scenarios {
-  (file, path) = each(
-    ("deal", "expenses.ticketing"),
-    ("signed", "deal.expenses.marketing"),
-    ("signed", "books.performances.sat"),
-    ("signed", "books.bills.radio"),
-  )
-  name = json.quote(path.split('.').last() else never)
-  original = if file == "deal" { Text(example_deal) } else { signed_with(example_deal) }
-  (start, rest) = original.cut_text(name + `: {`)
-  (_, end) = (rest else panic("the example has that name")).cut('}')
-  mistake = each(`{}`, `null`, `3`, `{"other": 1}`, `{"cap": -1, "sales": -1, "amount": -1}`)
-  with_example(() => {
-    // The reader may give the line of the next token, so that's kept on the same one.
-    write_file(file, "{start}{name}: {mistake}{(end else "").trim_start()}")
-    refused = run_command("deal signed corrections")
-    expect (refused.exit_code, refused.stdout) == (1, "")
-    expect refused.stderr.starts_with("reopen: {file}: \"{path}")
-    expect refused.stderr.contains("line {start.count("\n") + 1}")
-  })
-}
-
-test "a payment that's out of range is refused with the range" with scenarios {
-  expect_refusal(
-    "signed",
-    example_signed.replace("26600.00", each("-1", "-0.01", "20000000000000000.01")),
-    `signed: "paid_to_company": must be 0 to 20000000000000000`,
-  )
-}
-
-test "a bill that's listed twice is refused" with scenarios {
-  expect_refusal(
-    "signed",
-    example_signed.replace(`"radio"`, `"crew"`),
-    `signed: "books.bills.crew, line 11": appears twice`,
-  )
 }
 
 test "a bad correction is refused" with scenarios {
@@ -382,15 +200,6 @@ test "a takings correction with no figure is refused in its turn" with scenarios
     "corrections",
     "[{unchanged}, {empty}, {unknown}]",
     `correction 2: no sales, refunds or attendance is given for performance "sat"`,
-  )
-}
-
-test "a corrected figure that's null is refused" with scenarios {
-  figure = each("refunds", "sales", "attendance")
-  expect_refusal(
-    "corrections",
-    `[{"type": "takings", "performance": "sat", "FIGURE": null}]`.replace("FIGURE", figure),
-    "corrections: correction 1: \"{figure}\": is null",
   )
 }
 
@@ -479,16 +288,6 @@ test "books that can't be settled after the last correction are refused, itemize
       stderr: "reopen: after the corrections, performance \"sun\" refunds more than it sold\n",
     }
   })
-}
-
-test "a minimum that isn't an amount is refused" with scenarios {
-  (minimum, reason) = each(
-    ("-0.01", "must be 0 to 10000000000000000"),
-    ("10000000000000000.01", "must be 0 to 10000000000000000"),
-    ("25.001", "must have at most 2 digits after the point"),
-    ("null", "is null"),
-  )
-  expect_refusal("deal", deal_with_minimum(minimum), "deal: \"minimum_payment\": {reason}")
 }
 
 test "a minimum that the signed deal doesn't have is refused" with scenarios {
@@ -707,73 +506,6 @@ test "one more cent takes a carried balance to the minimum, and it's paid whole"
   })
 }
 
-// What a caller of the library is told about one of the three files, or none if it's accepted.
-fn library_refusal(file: Str, contents: Str) -> Text? {
-  {
-    match file {
-      "deal" => _ = read_deal(contents)
-      "signed" => _ = read_signed(contents)
-      else => _ = read_corrections(contents)
-    }
-  } catch e {
-    return "{e}"
-  }
-
-  none
-}
-
-test "a caller of the library is told of a misspelled figure" {
-  misspelled = `[{"type": "takings", "performance": "fri", "sales": 21000, "refund": 400}]`
-  expect library_refusal("corrections", misspelled) is some(explanation)
-    and explanation.ends_with("refund isn't allowed here. Did you mean refunds?")
-}
-
-// Each file, with every field that it can have.
-fn full_files() -> List<(Text, Text)> {
-  played = `[{"type": "played", "performance": "sun", "attendance": 598},`
-  [
-    ("deal", deal_with_minimum("25")),
-    ("signed", signed_with(deal_with_minimum("25"))),
-    ("corrections", example_corrections.replace("[", "{played} {new_sales_json("fri", "21000")},")),
-  ]
-}
-
-fn expect_library_to_agree(file: Str, contents: Str) {
-  write_file(file, contents)
-  ran = run_command("deal signed corrections")
-  if library_refusal(file, contents) is some(explanation) {
-    expect ran == CommandResult { exit_code: 1, stderr: "reopen: {file}: {explanation}\n" }
-  } else {
-    expect not ran.stderr.starts_with("reopen: {file}: ")
-  }
-}
-
-test "the library accepts and refuses a file just as the command does" with scenarios {
-  (file, contents) = full_files()[each(0..3)]
-  how = each(Spoiled.all)
-  with_example(() => {
-    for (_, document) in with_each_field(how, json.parse(contents).tree()) {
-      expect_library_to_agree(file, json.pretty(document.json()))
-    }
-  })
-}
-
-test "sales with a dot between thousands are refused" with scenarios {
-  expect_refusal(
-    "corrections",
-    "[{new_sales_json("fri", "21.000")}]",
-    `corrections: correction 1: "sales": must have at most 2 digits after the point`,
-  )
-}
-
-test "so is a guarantee that has one, in quotes" with scenarios {
-  expect_refusal(
-    "deal",
-    example_deal.replace("30000.00", `"30.000"`),
-    `deal: "guarantee": must have at most 2 digits after the point`,
-  )
-}
-
 test "a takings correction can't give an audience to a canceled night" with scenarios {
   recount = `{"type": "takings", "performance": "sun", "attendance": 300}`
   later = each("", `, {"type": "played", "performance": "sun", "attendance": 300}`)
@@ -788,177 +520,11 @@ test "a takings correction can't give an audience to a canceled night" with scen
   })
 }
 
-test "a refusal shows a bill's name as the manager knows it" with scenarios {
-  (written, shown) = each(
-    (`caf\u00e9`, "café"),
-    (`12\" monitor`, `12" monitor`),
-    ("crew\u{200F}", `crew\xe2\x80\x8f`),
-  )
-  expect_refusal(
-    "signed",
-    example_signed.replace("crew", written).replace(`"amount": 5000.00`, `"amount": -5`),
-    "signed: \"books.bills.{shown}.amount, line 10\": must be 0 to 10000000000000000",
-  )
-}
-
-// Pieces of a name that JSON escapes, that a terminal can't show, or that look like part of a path.
-const name_pieces: [Str] = [
-  "é",
-  "🎭",
-  "\"",
-  `\`,
-  `\u0041`,
-  "/",
-  "\n",
-  "\t",
-  "\u{0}",
-  "\u{85}",
-  "\u{200F}",
-  "\u{2028}",
-  ".",
-  "[0]",
-  "*",
-  ", line 3",
-  "\{\"",
-  "]}",
-  " ",
-  "a name that's long enough to be cut short, if it's twice",
-]
-
-type Piece = Int where 0 <= it < 20
-
-// As Python writes it, with an escape for all but the plainest characters.
-fn in_escapes(name: Str) -> Text {
-  "\"{name.to_utf16().map(unit => `\u` + Int(unit).hex(4)).join("")}\""
-}
-
-// How `there's no bill` shows the name.
-fn shown_as_unknown_bill(name: Str) -> Text {
-  reduction = `{"type": "reduced_bill", "amount": 0, "bill": ` + json.quote(name) + "}"
-  write_file("corrections", "[{reduction}]")
-  run_command("deal signed corrections").stderr
-    .trim_prefix(`reopen: correction 1: there's no bill "`)
-    .trim_suffix("\"\n")
-}
-
-// The file, the path to an entry, and one of its figures.
-table Entry       | file: Str | path: Str            | key: Str    | field: Str {
-  category        | "deal"    | "expenses"           | "marketing" | "cap"
-  signed_category | "signed"  | "deal.expenses"      | "marketing" | "cap"
-  performance     | "signed"  | "books.performances" | "sat"       | "sales"
-  bill            | "signed"  | "books.bills"        | "radio"     | "amount"
-}
-
-test "any name is shown in a file's refusal just as an unknown bill's is" (
-  pieces: List<Piece>,
-  entry: Entry,
-  is_escaped: Bool,
-) with scenarios {
-  name = pieces.map(piece => Text(name_pieces[piece])).join("")
-  written = if is_escaped { in_escapes(name) } else { json.quote(name) }
-  original = if entry.file == "deal" { Text(example_deal) } else { signed_with(example_deal) }
-  (start, some(rest)) = original.cut_text("\"{entry.key}\": \{") else panic("the example has it")
-  (_, some(end)) = rest.cut('}') else panic("the entry ends")
-  with_example(() => {
-    place = "reopen: {entry.file}: \"{entry.path}.{shown_as_unknown_bill(name)}"
-    for (mistake, after_name) in [
-      ("\{\"{entry.field}\": -5}", ".{entry.field}, line "),
-      (Text(`{"other": 1}`), Text(`.other": line `)),
-      (Text("null"), Text(", line ")),
-    ] {
-      contents = "{start}{written}: {mistake}{end}"
-      write_file(entry.file, contents)
-      expect run_command("deal signed corrections").stderr.starts_with(place + after_name)
-      expect_library_to_agree(entry.file, contents)
-    }
-  })
-}
-
-test "a mistake in the fifth correction is reported as correction 5" with scenarios {
-  expect_refusal(
-    "corrections",
-    example_corrections.replace("240.50", "-240.50"),
-    `corrections: correction 5: "amount": must be 0 to 10000000000000000`,
-  )
-}
-
-test "a mistake in the second bonus is reported as bonus 2" with scenarios {
-  deal = example_deal.replace(`"amount": 500.00`, `"amount": 500.000`)
-  mistake = `bonus 2: "amount": must have at most 2 digits after the point`
-  (file, contents, place) = each(("deal", deal, ""), ("signed", signed_with(deal), `"deal": `))
-  expect_refusal(file, contents, "{file}: {place}{mistake}")
-}
-
 test "a new bill in a category that the deal lacks is traced to its correction" with scenarios {
   expect_refusal(
     "corrections",
     example_corrections.replace("marketing", "print"),
     `after the corrections, bill "posters" is for "print", which isn't one of the deal's `
       + `expenses. See "category" in correction 5`,
-  )
-}
-
-// Copies of a correction or a bonus that each have one mistake, with the field that has it, if any.
-fn with_each_mistake(item: json.Tree) -> List<(Text?, Text)> {
-  var copies: List<(Text?, Text)> = [(none, "null"), (none, "[[1]]"), (none, "3")]
-  for how in [Spoiled.null, Spoiled.negative] {
-    for (field, spoiled) in with_each_field(how, item) { copies.push((field, spoiled.json())) }
-  }
-
-  :object(members) = item else panic("it's a record")
-  start = item.json().trim_suffix("}")
-  for field in members.names + ["x[0]", "é"] {
-    copies.push((field, "{start}, {in_escapes(field)}: 1}"))  // It's repeated or unknown.
-  }
-
-  for (field, spoiled) in with_each_field(:left_out, item) {
-    is_optional =
-      item.at("type").as_text() == "takings" and field is "sales" | "refunds" | "attendance"
-    if not is_optional { copies.push((field, spoiled.json())) }
-  }
-
-  copies
-}
-
-// `start` and `end` go around the list, and `place` is what a refusal calls any item of it.
-fn expect_counted_from_one(texts: [Text], file: Str, start: Str, end: Str, place: Str) {
-  for at, text in texts {
-    for (field, mistake) in with_each_mistake(json.parse(text).tree()) {
-      list = (texts[..at] + [mistake] + texts[at + 1..]).join(",")
-      contents = "{start}[{list}]{end}"
-      expected = "{place} {at + 1}: {if field is some(name) { "\"{name}\": " } else { "" }}"
-      expect library_refusal(file, contents) is some(explanation)
-        and explanation.starts_with(expected)
-        and not explanation[expected.size..].has('[')
-    }
-  }
-}
-
-type ShortList<T> = List<T> where it.size <= 4
-
-test "any mistake in a correction or a bonus is reported with its field, and its place from 1" (
-  corrections: ShortList<Correction>,
-  bonuses: ShortList<Bonus>,
-  has_byte_order_mark: Bool,
-) {
-  mark = if has_byte_order_mark { "\u{FEFF}" } else { "" }
-  correction_texts = corrections.map(correction => json.encode(correction))
-  expect_counted_from_one(correction_texts, "corrections", mark, "", "correction")
-
-  bonus_texts =
-    bonuses.map(bonus => "\{\"attendance\": {bonus.attendance}, \"amount\": {bonus.amount}}")
-  (terms, _) = example_deal.cut_text(`"bonuses"`)
-  deal = terms + `"bonuses":`
-  expect_counted_from_one(bonus_texts, "deal", mark + deal, "}", "bonus")
-
-  signed = signed_with(deal).trim_suffix("}")
-  expect_counted_from_one(bonus_texts, "signed", mark + signed, "}}", `"deal": bonus`)
-}
-
-test "a syntax error in a correction is reported by its line and column" with scenarios {
-  expect_refusal(
-    "corrections",
-    example_corrections.replace("240.50", "240,50"),
-    "corrections: must be JSON, but has a syntax error at line 6, column 83",
   )
 }
