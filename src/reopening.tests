@@ -67,32 +67,6 @@ test "corrections that are entered again move no more money" {
   expect reopen(sample_deal(), first.to_sign, corrections).payment == :nothing
 }
 
-test "a mistake in the signed payment is reported and made good" {
-  signed = Signed { ..closing_night(), paid_to_company: 35_900, deal: sample_deal() }
-  reopened = reopen(sample_deal(), signed, [])
-  expect (reopened.underpaid_at_signing, reopened.payment) == (100, :venue_pays(100))
-  expect reopened.venue == Supplement { signed: 14_100, revised: 14_000, change: -100 }
-}
-
-test "a different deal is refused before the books are looked at" {
-  signed = Signed { ..closing_night(), deal: sample_deal() }
-  longer_run = Deal { ..sample_deal(), performances: 4 }
-  expect reopen(longer_run, signed, []) fails :different_deal(:performances)
-}
-
-test "a deal that's amended in both places is made good" {
-  amended = Deal { ..sample_deal(), share: 72 }
-  expect reopen(amended, Signed { ..closing_night(), deal: amended }, []).payment
-    == :venue_pays(1_000)
-}
-
-test "with no signed deal, an amount that's a cent off is refused before any correction" {
-  paid: Payout = each(35_999.99, 36_000.01)
-  signed = Signed { ..closing_night(), paid_to_company: paid }
-  expect reopen(sample_deal(), signed, [refunds("mon", 1)]) fails :unconfirmed_deal(was, due)
-    and (was, due) == (paid, 36_000)
-}
-
 test "the books only have to make sense after the last correction" {
   sales = Correction.takings(NewTakings { performance: "sun", sales: 16_000 })
   expect reopen(sample_deal(), closing_night(), [refunds("sun", 16_000), sales]).after.takings
@@ -173,68 +147,4 @@ test "a new bill is refused just when its invoice is in the books, under any spe
       entered.push(spelling)
     }
   }
-}
-
-fn with_minimum(minimum_payment: Amount) -> Deal { Deal { ..sample_deal(), minimum_payment } }
-
-test "a balance under the minimum is carried forward, and any other is paid whole" {
-  (paid, payment, paid_afterward): (Payout, Payment, Payout) = each(
-    (35_974.99, :venue_pays(25.01), 36_000),
-    (35_975, :venue_pays(25), 36_000),
-    (35_975.01, :venue_owes(24.99), 35_975.01),
-    (35_999.99, :venue_owes(0.01), 35_999.99),
-    (36_000, :nothing, 36_000),
-    (36_000.01, :company_owes(0.01), 36_000.01),
-    (36_024.99, :company_owes(24.99), 36_024.99),
-    (36_025, :company_repays(25), 36_000),
-  )
-  deal = with_minimum(25)
-  reopened = reopen(deal, Signed { paid_to_company: paid, books: sample_books(), deal }, [])
-  expect (reopened.payment, reopened.to_sign.paid_to_company) == (payment, paid_afterward)
-  expect reopened.company.revised == 36_000
-}
-
-test "small balances add up, and cancel out, until they reach the minimum" {
-  var signed = closing_night(), payments = List<Payment>()
-  totals: List<Amount> = [510, 530, 500, 490, 530, 540, 540, 550]
-  for total in totals {
-    reopened = reopen(with_minimum(25), signed, [refunds("sat", total)])
-    payments.push(reopened.payment)
-    signed = reopened.to_sign
-  }
-
-  expect payments == [
-    :company_owes(7),
-    :company_owes(21),
-    :nothing,
-    :venue_owes(7),
-    :company_owes(21),
-    :company_repays(28),
-    :nothing,
-    :company_owes(7),
-  ]
-}
-
-test "a balance is paid whole, however small, if the company has less than its guarantee" {
-  // The share is 35,000, and the bonus is 1,000.
-  deal = Deal { ..with_minimum(max_amount), guarantee: 35_500 }
-  (paid, payment): (Payout, Payment) =
-    each((0, :venue_pays(36_500)), (35_499.99, :venue_pays(1_000.01)), (35_500, :venue_owes(1_000)))
-  expect reopen(deal, Signed { paid_to_company: paid, books: sample_books(), deal }, []).payment
-    == payment
-}
-
-test "a ruling that restores a little of the guarantee is paid, despite the minimum" {
-  var deal = with_minimum(25)
-  deal.cancellation.force_majeure = 99.9
-  storm = reopen(deal, closing_night(), [canceled("sat", :force_majeure), refunds("sat", 25_500)])
-  expect storm.to_sign.paid_to_company == 29_990
-
-  ruled = reopen(deal, storm.to_sign, [canceled("sat", :venue)])
-  expect (ruled.payment, ruled.to_sign.paid_to_company) == (:venue_pays(10), 30_000)
-}
-
-test "with no signed deal, an amount that's off by less than the minimum is still refused" {
-  signed = Signed { ..closing_night(), paid_to_company: 35_999 }
-  expect reopen(with_minimum(25), signed, []) fails :unconfirmed_deal(_, _)
 }

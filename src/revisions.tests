@@ -17,7 +17,7 @@ test "a performance's figures start from what the earlier corrections left" {
   ]
 }
 
-test "so does a bill's amount" {
+test "a bill's amount starts from what the earlier corrections left" {
   expect revisions_of(sample_books(), [
     :new_bill(NewBill { bill: "tv", category: "marketing", amount: 90, submitted: march(1) }),
     :reduced_bill(ReducedBill { bill: "tv", amount: 80 }),

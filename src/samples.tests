@@ -27,6 +27,8 @@ pub fn sample_deal() -> Deal {
   }
 }
 
+pub fn with_minimum(minimum_payment: Amount) -> Deal { Deal { ..sample_deal(), minimum_payment } }
+
 pub fn bill(category: Str, amount: Amount, day: Int) -> Bill {
   Bill { category, amount, submitted: march(day) }
 }

@@ -4,7 +4,7 @@ import ./deal { Bonus, Category }
 import ./itemized { itemize }
 import ./money { max_amount }
 import ./reopening { Signed, reopen }
-import ./samples { closing_night, march, sample_books, sample_deal }
+import ./samples { closing_night, march, sample_books, sample_deal, with_minimum }
 import ./settlement { Payout }
 
 // A statement's lines, with single spaces between the columns.
@@ -37,7 +37,7 @@ test "an underpayment has a line of its own, and is paid" {
 }
 
 test "a balance that's carried forward names the party that owes it first" {
-  deal = Deal { ..sample_deal(), minimum_payment: 2_500 }
+  deal = with_minimum(2_500)
   reason = "which is carried forward, as the minimum payment is 2,500.00."
   expect lines_after_paying(deal, 37_250).last()
     == "Lantern Players owes Harbor Arts Center 1,250.00, {reason}"

@@ -1,7 +1,11 @@
-// Whole itemized statements, as the owner worded them. The example's own is in main.tests.
+// Whole statements, as the owner worded them. The example's own are in example/.
+import server/scenarios { CommandResult, run_command, write_file }
 import ./deal { Deal }
-import ./example_files { example_deal, example_signed }
+import ./example_files {
+  deal_with_minimum, example_deal, example_signed, new_bill_json, new_sales_json,
+}
 import ./itemized { itemize }
+import ./main { with_example }
 import ./reading { read_corrections, read_deal, read_signed }
 import ./reopening { Signed, reopen }
 import ./settlement { Payout }
@@ -20,6 +24,16 @@ fn expect_example_ending(paid_to_company: Payout, corrections_json: Str, ending:
   deal = read_deal(example_deal)
   signed = Signed { ..read_signed(example_signed), paid_to_company, deal }
   expect_ending(deal, signed, corrections_json, ending)
+}
+
+// Runs the scene once 24.99 has been carried forward into the signed file.
+fn with_carried_balance(scene: fn()) {
+  with_example(() => {
+    write_file("deal", deal_with_minimum("25"))
+    write_file("corrections", "[{new_sales_json("fri", "20035.7")}]")
+    write_file("signed", run_command("deal signed corrections --print signed").stdout)
+    scene()
+  })
 }
 
 test "an underpayment at signing has a row, with no corrections" {
@@ -45,7 +59,7 @@ test "an underpayment at signing has a row, with no corrections" {
   expect_example_ending(26_000, corrections, ending)
 }
 
-test "so has an overpayment" {
+test "an overpayment at signing has a row" {
   deal = read_deal(example_deal)
   signed = Signed { ..read_signed(example_signed), paid_to_company: 27_000, deal }
   expect itemized_statement(itemize(deal, signed, []))
@@ -231,4 +245,135 @@ test "rows follow the rounding to the cent, and a run with no bills has no table
     Mime Co repays Hall 49.98.
     """
   expect_ending(read_deal(deal), read_signed(signed), corrections, ending)
+}
+
+test "one more small bill is carried forward" with scenarios {
+  expected = """
+    Supplemental settlement: The Tempest
+
+                                        Signed     Revised  Change
+    Takings after allowed expenses   38,000.00   37,994.00   -6.00
+    Share at 70%                     26,600.00   26,595.80   -4.20
+    Surviving guarantee              25,000.00   25,000.00    0.00
+    Payment basis                        share       share
+    Attendance                             895         895       0
+
+    Lantern Players
+      Fee                            26,600.00   26,595.80   -4.20
+      Attendance bonuses                  0.00        0.00    0.00
+      Company's payout               26,600.00   26,595.80   -4.20
+
+    Harbor Arts Center
+      Takings                        48,000.00   48,000.00    0.00
+      Allowed expenses              -10,000.00  -10,006.00   -6.00
+      Expenses above their caps           0.00        0.00    0.00
+      Late expenses                       0.00        0.00    0.00
+      Company's payout              -26,600.00  -26,595.80    4.20
+      Venue's share                  11,400.00   11,398.20   -1.80
+
+    Revised expenses       Cap    Billed   Allowed  Above cap  Late
+      stagehands      6,000.00  5,000.00  5,000.00       0.00  0.00
+      marketing       4,000.00  3,500.00  3,500.00       0.00  0.00
+      ticketing           none  1,506.00  1,506.00       0.00  0.00
+
+    Lantern Players owes Harbor Arts Center 4.20, which is carried forward, as the minimum payment is 25.00.
+    """
+  with_example(() => {
+    write_file("deal", deal_with_minimum("25"))
+    write_file("corrections", "[{new_bill_json("postage", 6)}]")
+    expect run_command("deal signed corrections") == CommandResult { stdout: expected + "\n" }
+  })
+}
+
+test "with no corrections, a carried balance is shown and carried again" with scenarios {
+  expected = """
+    Supplemental settlement: The Tempest
+
+                                        Signed     Revised  Change
+    Takings after allowed expenses   38,035.70   38,035.70    0.00
+    Share at 70%                     26,624.99   26,624.99    0.00
+    Surviving guarantee              25,000.00   25,000.00    0.00
+    Payment basis                        share       share
+    Attendance                             895         895       0
+
+    Lantern Players
+      Fee                            26,624.99   26,624.99    0.00
+      Attendance bonuses                  0.00        0.00    0.00
+      Underpaid at signing              -24.99        0.00   24.99
+      Company's payout               26,600.00   26,624.99   24.99
+
+    Harbor Arts Center
+      Takings                        48,035.70   48,035.70    0.00
+      Allowed expenses              -10,000.00  -10,000.00    0.00
+      Expenses above their caps           0.00        0.00    0.00
+      Late expenses                       0.00        0.00    0.00
+      Company's payout              -26,600.00  -26,624.99  -24.99
+      Venue's share                  11,435.70   11,410.71  -24.99
+
+    Revised expenses       Cap    Billed   Allowed  Above cap  Late
+      stagehands      6,000.00  5,000.00  5,000.00       0.00  0.00
+      marketing       4,000.00  3,500.00  3,500.00       0.00  0.00
+      ticketing           none  1,500.00  1,500.00       0.00  0.00
+
+    Harbor Arts Center owes Lantern Players 24.99, which is carried forward, as the minimum payment is 25.00.
+    """
+  with_carried_balance(() => {
+    write_file("corrections", "[]")
+    expect run_command("deal signed corrections") == CommandResult { stdout: expected + "\n" }
+  })
+}
+
+test "one more cent takes a carried balance to the minimum, and it's paid whole" with scenarios {
+  expected = """
+    Supplemental settlement: The Tempest
+
+                                        Signed     Revised  Change
+    Takings after allowed expenses   38,035.70   38,035.72    0.02
+    Share at 70%                     26,624.99   26,625.00    0.01
+    Surviving guarantee              25,000.00   25,000.00    0.00
+    Payment basis                        share       share
+    Attendance                             895         895       0
+
+    Lantern Players
+      Fee                            26,624.99   26,625.00    0.01
+      Attendance bonuses                  0.00        0.00    0.00
+      Underpaid at signing              -24.99        0.00   24.99
+      Company's payout               26,600.00   26,625.00   25.00
+
+    Harbor Arts Center
+      Takings                        48,035.70   48,035.72    0.02
+      Allowed expenses              -10,000.00  -10,000.00    0.00
+      Expenses above their caps           0.00        0.00    0.00
+      Late expenses                       0.00        0.00    0.00
+      Company's payout              -26,600.00  -26,625.00  -25.00
+      Venue's share                  11,435.70   11,410.72  -24.98
+
+    Revised expenses       Cap    Billed   Allowed  Above cap  Late
+      stagehands      6,000.00  5,000.00  5,000.00       0.00  0.00
+      marketing       4,000.00  3,500.00  3,500.00       0.00  0.00
+      ticketing           none  1,500.00  1,500.00       0.00  0.00
+
+    Revised performances      Sales    Refunds    Takings  Attendance   Cancellation
+      fri                 20,035.70       0.00  20,035.70         395           none
+      sat                 25,500.02     500.00  25,000.02         500           none
+      sun                 15,000.00  12,000.00   3,000.00           0  force_majeure
+
+    Revised bills    Category   Submitted    Billed   Allowed  Above cap  Late
+      radio         marketing  2026-03-02  3,500.00  3,500.00       0.00  0.00
+      crew         stagehands  2026-03-08  5,000.00  5,000.00       0.00  0.00
+      fees          ticketing  2026-03-08  1,500.00  1,500.00       0.00  0.00
+
+    Corrections                               Takings      Bills    Company      Venue  Basis
+      As signed                             48,035.70  10,000.00  26,600.00  11,435.70  share
+      Underpaid at signing                       0.00       0.00      24.99     -24.99  share
+      1. sat: sales 25,500.00 to 25,500.02       0.02       0.00       0.01       0.01  share
+      Revised                               48,035.72  10,000.00  26,625.00  11,410.72  share
+
+    Harbor Arts Center pays Lantern Players 25.00.
+    """
+  with_carried_balance(() => {
+    write_file("corrections", "[{new_sales_json("sat", "25500.02")}]")
+    expect run_command("deal signed corrections --itemize")
+      == CommandResult { stdout: expected + "\n" }
+  })
 }
