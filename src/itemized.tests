@@ -1,3 +1,6 @@
+import server/scenarios { CommandResult, run_command, write_file }
+import ./example_files { example_itemized }
+import ./main { with_example }
 import ./samples { closing_night, overtime, refunds, sample_deal }
 
 fn steps(corrections: [Correction]) -> List<Step> {
@@ -46,4 +49,67 @@ test "itemizing changes no refusal" {
   expect reopen(deal, closing_night(), corrections) fails plain
     and itemize(deal, closing_night(), corrections) fails itemized
     and itemized == plain
+}
+
+test "books that can't be settled after the last correction are refused, itemized or not"
+    with scenarios {
+  recount = `{"type": "takings", "performance": "fri", "attendance": 400}`
+  too_much = `{"type": "takings", "performance": "sun", "refunds": 16000}`
+  options = "--print {each("statement", "json", "signed")}{each("", " --itemize")}"
+  with_example(() => {
+    write_file("corrections", "[{recount}, {too_much}]")
+    expect run_command("deal signed corrections {options}") == CommandResult {
+      exit_code: 1,
+      stderr: "reopen: after the corrections, performance \"sun\" refunds more than it sold\n",
+    }
+  })
+}
+
+test "itemizing changes nothing in what's printed to be signed" with scenarios {
+  with_example(() => {
+    plain = run_command("deal signed corrections --print signed")
+    expect plain.exit_code == 0
+    expect run_command("deal signed corrections --itemize --print signed") == plain
+  })
+}
+
+test "the example's statement is itemized on request" with scenarios {
+  with_example(() => {
+    expect run_command("deal signed corrections --itemize")
+      == CommandResult { stdout: example_itemized }
+  })
+}
+
+test "itemizing adds one field to the JSON" with scenarios {
+  recount = `{"type": "takings", "performance": "fri", "attendance": 400}`
+  too_much = `{"type": "takings", "performance": "sun", "refunds": 16000}`
+  mended = `{"type": "takings", "performance": "sun", "sales": 17000}`
+  overtime = `{"type": "new_bill", "bill": "overtime", "category": "stagehands", "amount": 1600, "submitted": "2026-03-01"}`
+  posters = `{"type": "new_bill", "bill": "posters", "category": "marketing", "amount": 240.5, "submitted": "2026-04-02"}`
+  items = `
+    {
+      "bills": [
+        {"bill": "overtime", "allowed": 1600.00, "over_cap": 0.00, "late": 0.00},
+        {"bill": "radio", "allowed": 3500.00, "over_cap": 0.00, "late": 0.00},
+        {"bill": "crew", "allowed": 4400.00, "over_cap": 600.00, "late": 0.00},
+        {"bill": "fees", "allowed": 1500.00, "over_cap": 0.00, "late": 0.00},
+        {"bill": "posters", "allowed": 0.00, "over_cap": 0.00, "late": 240.50}
+      ],
+      "steps": [
+        {"first": 1, "last": 1, "takings": 0.00, "bills": 0.00, "company": 1000.00, "venue": -1000.00, "basis": "share"},
+        {"first": 2, "last": 4, "takings": -2000.00, "bills": 240.50, "company": -1400.00, "venue": -840.50, "basis": "share"},
+        {"first": 5, "last": 5, "takings": 0.00, "bills": 1600.00, "company": -200.00, "venue": -1400.00, "basis": "guarantee"}
+      ]
+    }
+    `
+  with_example(() => {
+    write_file("corrections", "[{recount}, {too_much}, {posters}, {mended}, {overtime}]")
+    plain = run_command("deal signed corrections --print json").stdout.trim_end().trim_suffix("}")
+    expect run_command("deal signed corrections --print json --itemize")
+      == CommandResult { stdout: json.pretty("{plain}, \"itemized\": {items}}") + "\n" }
+  })
+}
+
+test "itemized lists that are empty are still written" {
+  expect json.encode(Items { bills: [], steps: [] }) == `{"bills":[],"steps":[]}`
 }

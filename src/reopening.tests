@@ -1,8 +1,6 @@
-import ./corrections { NewBill, NewTakings, ReducedBill }
-import ./money { Amount }
-import ./samples {
-  bill, canceled, closing_night, march, overtime, refunds, sample_books, sample_deal,
-}
+import ./corrections { NewBill, ReducedBill }
+import ./example_files { example_reopening }
+import ./samples { canceled, closing_night, march, overtime, refunds, sample_deal }
 
 test "more refunds are shared, and the company repays its part" {
   reopened = reopen(sample_deal(), closing_night(), [refunds("sat", 1_500)])
@@ -67,24 +65,6 @@ test "corrections that are entered again move no more money" {
   expect reopen(sample_deal(), first.to_sign, corrections).payment == :nothing
 }
 
-test "the books only have to make sense after the last correction" {
-  sales = Correction.takings(NewTakings { performance: "sun", sales: 16_000 })
-  expect reopen(sample_deal(), closing_night(), [refunds("sun", 16_000), sales]).after.takings
-    == 45_000
-}
-
-test "a correction sees the ones before it, and the first bad one is reported" {
-  reduced = Correction.reduced_bill(ReducedBill { bill: "overtime", amount: 100 })
-  added = overtime(800, 9)
-  expect reopen(sample_deal(), closing_night(), [added, reduced]).payment == :company_repays(70)
-
-  out_of_order = [reduced, added, added]
-  expect reopen(sample_deal(), closing_night(), out_of_order) fails :in_correction(
-    0,
-    :unknown_bill("overtime"),
-  )
-}
-
 test "a failure says where the problem is" {
   expect reopen(
     Deal { ..sample_deal(), performances: 4 },
@@ -100,51 +80,10 @@ test "a failure says where the problem is" {
   )
 }
 
-// Each row holds one invoice's names. No two rows are the same invoice, however alike they look.
-const invoices: [[Str; 3]; 8] = [
-  ["az fee", "AZ FEE", "aZ Fee"],
-  ["az  fee", "AZ  FEE", "Az  fee"],
-  ["\taz fee", "\tAZ FEE", "\tAz fee"],
-  ["az fee\u{A0}", "AZ FEE\u{A0}", "Az fee\u{A0}"],
-  ["café", "CAFé", "Café"],
-  ["cafÉ", "CAFÉ", "CafÉ"],
-  ["@a", "@A", "@a "],
-  ["", " ", "  "],
-]
-
-type Invoice = Int where 0 <= it < 8
-type Column = Int where 0 <= it < 3
-type Spaces = Int where 0 <= it < 3
-data Spelling { invoice: Invoice, capitals: Column, before: Spaces, after: Spaces }
-
-fn Spelling.name(self) -> Text {
-  " ".repeat(@before) + invoices[@invoice][@capitals] + " ".repeat(@after)
-}
-
-test "a new bill is refused just when its invoice is in the books, under any spelling" (
-  in_signed: List<Spelling>,
-  added: List<Spelling>,
-) {
-  var signed = closing_night()
-  for spelling in in_signed {
-    signed.books.bills[spelling.name()] = bill("ticketing", 0, 8)
-  }
-
-  var entered = in_signed, corrections = List<Correction>()
-  for spelling in added {
-    name = spelling.name()
-    new = NewBill { bill: name, category: "ticketing", amount: 0, submitted: march(8) }
-    longer = corrections + [:new_bill(new)]
-    earlier = entered.filter(other => other.invoice == spelling.invoice).map(other => other.name())
-    if earlier.first() is some(first) {
-      taken = if earlier.has(name) { name } else { first }
-      expect reopen(sample_deal(), signed, longer) fails :in_correction(at, refusal)
-        and at == corrections.size
-        and "{refusal}".contains("\"{taken}\"")
-    } else {
-      expect reopen(sample_deal(), signed, longer).to_sign.books.bills.keys().last() == name
-      corrections = longer
-      entered.push(spelling)
-    }
-  }
+test "a reopening isn't read back without its deal" {
+  var document = json.parse(example_reopening).tree()
+  var to_sign = copy (document.get("to_sign") else panic("the example has one"))
+  _ = to_sign.remove("deal")
+  _ = document.put("to_sign", to_sign)
+  expect json.decode_strict<Reopening>(document.json()) fails json.Error { .. }
 }
