@@ -87,6 +87,15 @@ test "a bill can be reduced, but not raised" {
   ]) fails :bill_raised("crew")
 }
 
+test "a bill that was reduced can't be raised again, even by a cent" with scenarios {
+  reduced = `{"type": "reduced_bill", "bill": "crew", "amount": 4000}`
+  expect_refusal(
+    "corrections",
+    "[{reduced}, {reduced.replace("4000", "4000.01")}]",
+    `correction 2: bill "crew" can't be raised, so enter the increase as a new bill`,
+  )
+}
+
 test "a correction to something that isn't in the books is refused" {
   expect corrected([:takings(NewTakings { performance: "mon" })]) fails :unknown_performance("mon")
   expect corrected([canceled("mon", :venue)]) fails :unknown_performance("mon")
@@ -142,10 +151,14 @@ test "a bad correction is refused" with scenarios {
 }
 
 test "a new bill in a category that the deal lacks is traced to its correction" with scenarios {
-  expect_refusal(
-    "corrections",
-    example_corrections.replace("marketing", "print"),
-    `after the corrections, bill "posters" is for "print", which isn't one of the deal's `
-      + `expenses. See "category" in correction 5`,
-  )
+  options = each("", " --itemize")
+  with_example(() => {
+    write_file("corrections", example_corrections.replace("marketing", "print"))
+    expect run_command("deal signed corrections{options}") == CommandResult {
+      exit_code: 1,
+      stderr: `reopen: after the corrections, bill "posters" is for "print", which isn't one of `
+        + `the deal's expenses. See "category" in correction 5`
+        + "\n",
+    }
+  })
 }

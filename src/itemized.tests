@@ -110,6 +110,127 @@ test "itemizing adds one field to the JSON" with scenarios {
   })
 }
 
+test "the itemized JSON follows the rounding, and a new bill that's dated before a signed one"
+    with scenarios {
+  corrections = `
+    [
+      {"type": "takings", "performance": "fri", "sales": 20000.05},
+      {"type": "takings", "performance": "sun", "refunds": 15500},
+      {"type": "takings", "performance": "sun", "sales": 18000},
+      {"type": "new_bill", "bill": "get-in", "category": "stagehands", "amount": 1200, "submitted": "2026-03-05"}
+    ]
+    `
+  expected = `
+    {
+      "payment": {"company_repays": 1049.96},
+      "company": {"signed": 26600.00, "revised": 25550.04, "change": -1049.96},
+      "venue": {"signed": 11400.00, "revised": 10750.01, "change": -649.99},
+      "underpaid_at_signing": 0.00,
+      "before": {
+        "takings": 48000.00,
+        "expenses": {
+          "total": {"allowed": 10000.00, "over_cap": 0.00, "late": 0.00},
+          "by_category": [
+            {"category": "stagehands", "split": {"allowed": 5000.00, "over_cap": 0.00, "late": 0.00}},
+            {"category": "marketing", "split": {"allowed": 3500.00, "over_cap": 0.00, "late": 0.00}},
+            {"category": "ticketing", "split": {"allowed": 1500.00, "over_cap": 0.00, "late": 0.00}}
+          ]
+        },
+        "attendance": 895,
+        "guarantee": 25000.00,
+        "share": 26600.00,
+        "basis": "share",
+        "bonuses": 0.00,
+        "company": 26600.00,
+        "venue": 11400.00
+      },
+      "after": {
+        "takings": 47500.05,
+        "expenses": {
+          "total": {"allowed": 11000.00, "over_cap": 200.00, "late": 0.00},
+          "by_category": [
+            {"category": "stagehands", "split": {"allowed": 6000.00, "over_cap": 200.00, "late": 0.00}},
+            {"category": "marketing", "split": {"allowed": 3500.00, "over_cap": 0.00, "late": 0.00}},
+            {"category": "ticketing", "split": {"allowed": 1500.00, "over_cap": 0.00, "late": 0.00}}
+          ]
+        },
+        "attendance": 895,
+        "guarantee": 25000.00,
+        "share": 25550.04,
+        "basis": "share",
+        "bonuses": 0.00,
+        "company": 25550.04,
+        "venue": 10750.01
+      },
+      "to_sign": {
+        "paid_to_company": 25550.04,
+        "books": {
+          "performances": {
+            "fri": {"sales": 20000.05, "refunds": 0.00, "attendance": 395},
+            "sat": {"sales": 25500.00, "refunds": 500.00, "attendance": 500},
+            "sun": {"sales": 18000.00, "refunds": 15500.00, "attendance": 0, "canceled": "force_majeure"}
+          },
+          "bills": {
+            "crew": {"category": "stagehands", "amount": 5000.00, "submitted": "2026-03-08"},
+            "radio": {"category": "marketing", "amount": 3500.00, "submitted": "2026-03-02"},
+            "fees": {"category": "ticketing", "amount": 1500.00, "submitted": "2026-03-08"},
+            "get-in": {"category": "stagehands", "amount": 1200.00, "submitted": "2026-03-05"}
+          }
+        },
+        "deal": {
+          "show": "The Tempest",
+          "company": "Lantern Players",
+          "venue": "Harbor Arts Center",
+          "performances": 3,
+          "guarantee": 30000.00,
+          "share": 70.00,
+          "cancellation": {"venue": 100.00, "company": 0.00, "force_majeure": 50.00},
+          "expense_deadline": "2026-03-22",
+          "expenses": {"stagehands": {"cap": 6000.00}, "marketing": {"cap": 4000.00}, "ticketing": {"cap": null}},
+          "bonuses": [
+            {"attendance": 900, "amount": 1000.00},
+            {"attendance": 1500, "amount": 500.00}
+          ]
+        }
+      },
+      "itemized": {
+        "bills": [
+          {"bill": "radio", "allowed": 3500.00, "over_cap": 0.00, "late": 0.00},
+          {"bill": "get-in", "allowed": 1200.00, "over_cap": 0.00, "late": 0.00},
+          {"bill": "crew", "allowed": 4800.00, "over_cap": 200.00, "late": 0.00},
+          {"bill": "fees", "allowed": 1500.00, "over_cap": 0.00, "late": 0.00}
+        ],
+        "steps": [
+          {"first": 1, "last": 1, "takings": 0.05, "bills": 0.00, "company": 0.04, "venue": 0.01, "basis": "share"},
+          {
+            "first": 2,
+            "last": 3,
+            "takings": -500.00,
+            "bills": 0.00,
+            "company": -350.00,
+            "venue": -150.00,
+            "basis": "share"
+          },
+          {
+            "first": 4,
+            "last": 4,
+            "takings": 0.00,
+            "bills": 1200.00,
+            "company": -700.00,
+            "venue": -500.00,
+            "basis": "share"
+          }
+        ]
+      }
+    }
+    `
+  with_example(() => {
+    write_file("corrections", corrections)
+    expect run_command("deal signed corrections --print json --itemize")
+      == CommandResult { stdout: json.pretty(expected) + "\n" }
+  })
+}
+
 test "itemized lists that are empty are still written" {
   expect json.encode(Items { bills: [], steps: [] }) == `{"bills":[],"steps":[]}`
 }

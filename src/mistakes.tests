@@ -176,6 +176,14 @@ test "a mistake in the second bonus is reported as bonus 2" with scenarios {
   expect_refusal(file, contents, "{file}: {place}{mistake}")
 }
 
+test "a negative threshold in the signed deal is reported with its bonus" with scenarios {
+  expect_refusal(
+    "signed",
+    signed_with(example_deal.replace("1500", "-1500")),
+    `signed: "deal": bonus 2: "attendance": must be at least 0`,
+  )
+}
+
 test "any mistake in a correction or a bonus is reported with its field, and its place from 1" (
   corrections: ShortList<Correction>,
   bonuses: ShortList<Bonus>,

@@ -1,3 +1,6 @@
+import server/scenarios
+import ./example_files { example_signed }
+import ./main { expect_refusal }
 import ./samples { bill, sample_books, sample_deal }
 
 expect find_problem(sample_deal(), sample_books()) is none
@@ -32,4 +35,19 @@ test "a total that would overflow is refused" {
   }
 
   expect find_problem(deal, books) == :too_large(total)
+}
+
+test "a canceled night counts toward the limit on the total attendance" with scenarios {
+  // The other two nights had 895 people, so this is one too many.
+  expect_refusal(
+    "signed",
+    example_signed.replace(`"attendance": 0`, `"attendance": 9223372036854774913`),
+    "in the signed settlement, the total of the attendance is too large to work with",
+  )
+}
+
+test "the total attendance may reach its limit" {
+  var books = sample_books()
+  books.performances["sun"].attendance = 9_223_372_036_854_775_807 - 900
+  expect find_problem(sample_deal(), books) is none
 }

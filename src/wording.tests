@@ -2,7 +2,7 @@
 import server/scenarios { CommandResult, run_command, write_file }
 import ./deal { Deal }
 import ./example_files {
-  deal_with_minimum, example_deal, example_signed, new_bill_json, new_sales_json,
+  deal_with_minimum, example_deal, example_signed, new_bill_json, new_sales_json, signed_with,
 }
 import ./itemized { itemize }
 import ./main { with_example }
@@ -375,5 +375,147 @@ test "one more cent takes a carried balance to the minimum, and it's paid whole"
     write_file("corrections", "[{new_sales_json("sat", "25500.02")}]")
     expect run_command("deal signed corrections --itemize")
       == CommandResult { stdout: expected + "\n" }
+  })
+}
+
+test "a share that rounds to the guarantee is reported as the guarantee" with scenarios {
+  expected = """
+    Supplemental settlement: The Tempest
+
+                                        Signed     Revised     Change
+    Takings after allowed expenses   38,000.00   35,714.28  -2,285.72
+    Share at 70%                     26,600.00   25,000.00  -1,600.00
+    Surviving guarantee              25,000.00   25,000.00       0.00
+    Payment basis                        share   guarantee
+    Attendance                             895         895          0
+
+    Lantern Players
+      Fee                            26,600.00   25,000.00  -1,600.00
+      Attendance bonuses                  0.00        0.00       0.00
+      Company's payout               26,600.00   25,000.00  -1,600.00
+
+    Harbor Arts Center
+      Takings                        48,000.00   45,714.28  -2,285.72
+      Allowed expenses              -10,000.00  -10,000.00       0.00
+      Expenses above their caps           0.00        0.00       0.00
+      Late expenses                       0.00        0.00       0.00
+      Company's payout              -26,600.00  -25,000.00   1,600.00
+      Venue's share                  11,400.00   10,714.28    -685.72
+
+    Revised expenses       Cap    Billed   Allowed  Above cap  Late
+      stagehands      6,000.00  5,000.00  5,000.00       0.00  0.00
+      marketing       4,000.00  3,500.00  3,500.00       0.00  0.00
+      ticketing           none  1,500.00  1,500.00       0.00  0.00
+
+    Lantern Players repays Harbor Arts Center 1,600.00.
+    """
+  with_example(() => {
+    write_file("corrections", "[{new_sales_json("fri", `"17714.28"`)}]")
+    expect run_command("deal signed corrections") == CommandResult { stdout: expected + "\n" }
+  })
+}
+
+test "bills above the takings leave no share, and an overpayment is still repaid" with scenarios {
+  corrections = `
+    [
+      {"type": "new_bill", "bill": "chargebacks", "category": "ticketing", "amount": 40000, "submitted": "2026-03-22"},
+      {"type": "takings", "performance": "fri", "attendance": 400}
+    ]
+    `
+  expected = """
+    Supplemental settlement: The Tempest
+
+                                        Signed     Revised      Change
+    Takings after allowed expenses   38,000.00   -2,000.00  -40,000.00
+    Share at 70%                     26,600.00        0.00  -26,600.00
+    Surviving guarantee              25,000.00   25,000.00        0.00
+    Payment basis                        share   guarantee
+    Attendance                             895         900           5
+
+    Lantern Players
+      Fee                            26,600.00   25,000.00   -1,600.00
+      Attendance bonuses                  0.00    1,000.00    1,000.00
+      Overpaid at signing               400.00        0.00     -400.00
+      Company's payout               27,000.00   26,000.00   -1,000.00
+
+    Harbor Arts Center
+      Takings                        48,000.00   48,000.00        0.00
+      Allowed expenses              -10,000.00  -50,000.00  -40,000.00
+      Expenses above their caps           0.00        0.00        0.00
+      Late expenses                       0.00        0.00        0.00
+      Company's payout              -27,000.00  -26,000.00    1,000.00
+      Venue's share                  11,000.00  -28,000.00  -39,000.00
+
+    Revised expenses       Cap     Billed    Allowed  Above cap  Late
+      stagehands      6,000.00   5,000.00   5,000.00       0.00  0.00
+      marketing       4,000.00   3,500.00   3,500.00       0.00  0.00
+      ticketing           none  41,500.00  41,500.00       0.00  0.00
+
+    Revised performances      Sales    Refunds    Takings  Attendance   Cancellation
+      fri                 20,000.00       0.00  20,000.00         400           none
+      sat                 25,500.00     500.00  25,000.00         500           none
+      sun                 15,000.00  12,000.00   3,000.00           0  force_majeure
+
+    Revised bills    Category   Submitted     Billed    Allowed  Above cap  Late
+      radio         marketing  2026-03-02   3,500.00   3,500.00       0.00  0.00
+      crew         stagehands  2026-03-08   5,000.00   5,000.00       0.00  0.00
+      fees          ticketing  2026-03-08   1,500.00   1,500.00       0.00  0.00
+      chargebacks   ticketing  2026-03-22  40,000.00  40,000.00       0.00  0.00
+
+    Corrections                             Takings      Bills    Company       Venue      Basis
+      As signed                           48,000.00  10,000.00  27,000.00   11,000.00      share
+      Overpaid at signing                      0.00       0.00    -400.00      400.00      share
+      1. chargebacks: new bill 40,000.00       0.00  40,000.00  -1,600.00  -38,400.00  guarantee
+      2. fri: attendance 395 to 400            0.00       0.00   1,000.00   -1,000.00  guarantee
+         bonuses 0.00 to 1,000.00
+      Revised                             48,000.00  50,000.00  26,000.00  -28,000.00  guarantee
+
+    Lantern Players repays Harbor Arts Center 1,000.00.
+    """
+  with_example(() => {
+    write_file("signed", signed_with(example_deal).replace("26600.00", "27000"))
+    write_file("corrections", corrections)
+    expect run_command("deal signed corrections --itemize")
+      == CommandResult { stdout: expected + "\n" }
+  })
+}
+
+test "a small payment that meets the guarantee has no word about the minimum" with scenarios {
+  expected = """
+    Supplemental settlement: The Tempest
+
+                                        Signed     Revised  Change
+    Takings after allowed expenses   38,000.00   38,000.00    0.00
+    Share at 70%                     26,600.00   26,600.00    0.00
+    Surviving guarantee              29,990.00   30,000.00   10.00
+    Payment basis                    guarantee   guarantee
+    Attendance                             895         895       0
+
+    Lantern Players
+      Fee                            29,990.00   30,000.00   10.00
+      Attendance bonuses                  0.00        0.00    0.00
+      Company's payout               29,990.00   30,000.00   10.00
+
+    Harbor Arts Center
+      Takings                        48,000.00   48,000.00    0.00
+      Allowed expenses              -10,000.00  -10,000.00    0.00
+      Expenses above their caps           0.00        0.00    0.00
+      Late expenses                       0.00        0.00    0.00
+      Company's payout              -29,990.00  -30,000.00  -10.00
+      Venue's share                   8,010.00    8,000.00  -10.00
+
+    Revised expenses       Cap    Billed   Allowed  Above cap  Late
+      stagehands      6,000.00  5,000.00  5,000.00       0.00  0.00
+      marketing       4,000.00  3,500.00  3,500.00       0.00  0.00
+      ticketing           none  1,500.00  1,500.00       0.00  0.00
+
+    Harbor Arts Center pays Lantern Players 10.00.
+    """
+  deal = deal_with_minimum("25").replace(`"force_majeure": 50`, `"force_majeure": 99.9`)
+  with_example(() => {
+    write_file("deal", deal)
+    write_file("signed", signed_with(deal).replace("26600.00", "29990"))
+    write_file("corrections", `[{"type": "canceled", "performance": "sun", "cause": "venue"}]`)
+    expect run_command("deal signed corrections") == CommandResult { stdout: expected + "\n" }
   })
 }
