@@ -1,4 +1,5 @@
-// Changes to the books that come to light after a settlement is signed.
+// Changes to the books that come to light after a settlement is signed. The terms in their claims
+// are in replay.stet.
 
 pub module
 
@@ -7,6 +8,10 @@ import time
 import ./books { Bill, Books, Performance, bill_key }
 import ./deal { Attendance, Cause }
 import ./money { Amount }
+import ./replay {
+  adds_no_respelling, apart_from, audience_given, bill_after, bill_names_after, expected_target,
+  first_spelling, keeps_bills, names_bill, names_performance, performance_after, refusal_for,
+}
 
 // A correction gives the new figure and not a difference, so entering it twice can't double it.
 pub type Correction =
@@ -42,7 +47,7 @@ pub data ReducedBill { bill: Text, amount: Amount }
 
 // The name of the performance or the bill that it corrects.
 pub fn Correction.target(self) -> Str {
-  claim result == subject(self)
+  claim result == expected_target(self)
 
   match self {
     :takings(change) => change.performance
@@ -78,158 +83,6 @@ pub Refusal is Shown {
   }
 }
 
-pub spec fn names_performance(correction: Correction, name: Text) -> Bool {
-  match correction {
-    :takings(change) => change.performance == name
-    :canceled(change) => change.performance == name
-    :played(change) => change.performance == name
-    :new_bill(_) | :reduced_bill(_) => false
-  }
-}
-
-pub spec fn names_bill(correction: Correction, name: Text) -> Bool {
-  match correction {
-    :new_bill(change) => change.bill == name
-    :reduced_bill(change) => change.bill == name
-    :takings(_) | :canceled(_) | :played(_) => false
-  }
-}
-
-// Only a `takings` correction can leave out all of its figures.
-pub spec fn says_something(correction: Correction) -> Bool {
-  correction is not :takings(NewTakings { sales: none, refunds: none, attendance: none, .. })
-}
-
-// How many people a correction says were at its performance. It's 0 if it doesn't say.
-pub spec fn audience_given(correction: Correction) -> Int {
-  match correction {
-    :takings(change) => change.attendance else 0
-    :played(change) => change.attendance
-    :canceled(_) | :new_bill(_) | :reduced_bill(_) => 0
-  }
-}
-
-// No bill is dropped, raised, given another date or moved to another category.
-pub spec fn keeps_bills(before: Books, after: Books) -> Bool {
-  every name, bill in before.bills {
-    after.bills.get(name) is some(kept)
-      and kept.amount <= bill.amount
-      and kept.submitted == bill.submitted
-      and kept.category == bill.category
-  }
-}
-
-// No bill that was added is a spelling of any other, old or new.
-pub spec fn adds_no_respelling(before: Books, after: Books) -> Bool {
-  every name, _ in after.bills {
-    before.bills.has(name)
-      or every other, _ in after.bills { other == name or bill_key(other) != bill_key(name) }
-  }
-}
-
-// The name of the performance or the bill that a correction is about.
-pub spec fn subject(correction: Correction) -> Text {
-  match correction {
-    :takings(change) => change.performance
-    :canceled(change) => change.performance
-    :played(change) => change.performance
-    :new_bill(change) => change.bill
-    :reduced_bill(change) => change.bill
-  }
-}
-
-// The first of the names that has this key.
-pub spec fn first_spelling(names: [Text], key: Text) -> Text? {
-  claim if result is some(found) { names.has(found) and bill_key(found) == key }
-  claim if result is none {
-    every name in names { bill_key(name) != key }
-  }
-
-  last = names.last() else return none
-  if first_spelling(names[..names.size - 1], key) is some(found) { return found }
-  if bill_key(last) == key { last } else { none }
-}
-
-// Why a correction has to be refused, given what the books hold under its subject's name, and the
-// names of all their bills.
-pub spec fn refusal_for(
-  correction: Correction,
-  performance: Performance?,
-  bill: Bill?,
-  bill_names: [Text],
-) -> Refusal? {
-  name = subject(correction)
-  match correction {
-    :takings(_) | :canceled(_) | :played(_) => {
-      night = performance else return :unknown_performance(name)
-      if correction is :takings(_)
-          and audience_given(correction) > 0
-          and night.canceled is not none {
-        return :audience_while_canceled(name)
-      }
-
-      if says_something(correction) { none } else { :no_figure(name) }
-    }
-    :new_bill(_) => {
-      if bill is not none { return :duplicate_bill(name) }
-      :respelled_bill(name, try first_spelling(bill_names, bill_key(name)))
-    }
-    :reduced_bill(change) => {
-      was = bill else return :unknown_bill(name)
-      if change.amount <= was.amount { none } else { :bill_raised(name) }
-    }
-  }
-}
-
-// What a correction that's accepted leaves under a performance's name.
-pub spec fn performance_after(
-  correction: Correction,
-  name: Text,
-  entry: Performance?,
-) -> Performance? {
-  if not names_performance(correction, name) { return entry }
-  was = try entry
-  match correction {
-    :takings(change) => Performance {
-      sales: change.sales else was.sales,
-      refunds: change.refunds else was.refunds,
-      attendance: change.attendance else was.attendance,
-      canceled: was.canceled,
-    }
-    :canceled(change) => Performance { ..was, canceled: change.cause }
-    :played(change) => Performance { ..was, attendance: change.attendance, canceled: none }
-    :new_bill(_) | :reduced_bill(_) => was
-  }
-}
-
-pub spec fn as_bill(new: NewBill) -> Bill {
-  Bill { category: new.category, amount: new.amount, submitted: new.submitted }
-}
-
-// What a correction that's accepted leaves under a bill's name.
-pub spec fn bill_after(correction: Correction, name: Text, entry: Bill?) -> Bill? {
-  if not names_bill(correction, name) { return entry }
-  match correction {
-    :new_bill(new) => as_bill(new)
-    :reduced_bill(change) => {
-      was = try entry
-      Bill { ..was, amount: change.amount }
-    }
-    :takings(_) | :canceled(_) | :played(_) => entry
-  }
-}
-
-// The bills' names, in order, after a correction that's accepted.
-pub spec fn bill_names_after(correction: Correction, names: [Text]) -> [Text] {
-  if correction is :new_bill(new) { names + [new.bill] } else { names }
-}
-
-// All the entries but the named one, in order.
-pub spec fn apart_from<T: Copy>(entries: Map<Text, T>, name: Text) -> [T] {
-  at = entries.position(name) else return entries.values()
-  entries.values().without(at)
-}
-
 // Books that are being corrected. `spellings` finds a bill's name by its key, so that a new bill
 // isn't compared with every other.
 pub type Draft { pub readonly books: Books, spellings: Map<Text, Text> }
@@ -256,7 +109,7 @@ pub fn Draft.into_books(take self) -> Books { take @books }
 
 pub fn Draft.apply(edit self, correction: Correction) fails Refusal {
   spec was = old @books
-  spec named = subject(correction)
+  spec named = expected_target(correction)
   spec due =
     refusal_for(correction, was.performances.get(named), was.bills.get(named), was.bills.keys())
 

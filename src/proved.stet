@@ -7,7 +7,7 @@ pub module
 part bill_lemmas, repeat_lemmas, step_lemmas
 
 import ./books { Bill, Books }
-import ./corrections { Correction, NewBill, as_bill, names_bill }
+import ./corrections { Correction, NewBill }
 import ./deal { Deal, minimum_cents }
 import ./expenses { allowed_cents, billed_cents, on_time_cents, within_cap }
 import ./guarantee { kept_parts }
@@ -15,7 +15,9 @@ import ./itemized { Effect, Itemized, covered, is_chain, itemize }
 import ./money { Amount }
 import ./problem { can_settle }
 import ./reopening { Payment, Reopening, Signed, carried_cents, received_cents, reopen }
-import ./replay { is_replay, none_refused, refusal_after, replayed_bill, replayed_performance }
+import ./replay {
+  as_bill, is_replay, names_bill, none_refused, refusal_after, replayed_bill, replayed_performance,
+}
 import ./running { is_outcome_after }
 import ./settlement {
   Totals, are_totals_of, bonus_cents, guarantee_cents, payout_cents, settle, takings_cents,

@@ -6,15 +6,14 @@ must not panic
 
 import json { Json }
 import ./books { Books }
-import ./corrections {
-  Correction, Draft, Refusal, adds_no_respelling, audience_given, keeps_bills, says_something,
-}
+import ./corrections { Correction, Draft, Refusal }
 import ./deal { Deal, Term, first_difference, minimum_cents, normalized }
 import ./expenses { billed_cents }
 import ./money { Amount, Usd, dollars, max_amount }
 import ./problem { Problem, can_settle, has_problem }
 import ./replay {
-  is_first_refused, is_replay, none_refused, replayed_bill_names, replayed_performance,
+  adds_no_respelling, audience_given, is_first_refused, is_replay, keeps_bills, none_refused,
+  replayed_bill_names, replayed_performance, says_something,
 }
 import ./settlement {
   Payout, Settlement, guarantee_cents, is_settlement_of, payout_cents, settle, takings_cents,

@@ -5,13 +5,13 @@ part running_lemmas
 
 import ./bonuses { Ladder, earned_cents }
 import ./books { Bill, Books, Performance }
-import ./corrections { Correction, Draft, apart_from }
+import ./corrections { Correction, Draft }
 import ./deal { Category, Deal }
 import ./expenses { Split, allowed_cents, billed_cents, late_cents, on_time_cents, within_cap }
 import ./guarantee { guarantee_for_parts, kept_parts, kept_percent }
 import ./money { Amount, Usd, max_amount }
 import ./problem { can_settle }
-import ./replay { is_replay, none_refused, replayed_bill_names }
+import ./replay { apart_from, is_replay, none_refused, replayed_bill_names }
 import ./settlement { Totals, are_totals_of, audience, bonus_cents, divide, takings_cents }
 
 // The outcome is none if the books can't be settled, and otherwise their totals.
