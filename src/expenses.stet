@@ -13,6 +13,9 @@ pub fn Split.billed(self) -> Usd { @allowed + @over_cap + @late }
 
 pub data CategorySplit { category: Text, split: Split }
 
+// One bill's parts, for itemizing. bill_splits.stet works them out.
+pub data BillSplit { name: Text, bill: Bill, split: Split }
+
 // Every one of the deal's categories is listed, in the deal's order.
 pub data Expenses { total: Split, by_category: List<CategorySplit> }
 
@@ -54,7 +57,7 @@ pub spec fn is_breakdown_of(expenses: Expenses, deal: Deal, bills: [Bill]) -> Bo
     and expenses.total.billed().units == billed_cents(bills)
     and expenses.by_category.size == deal.expenses.size
     and (every at, line in expenses.by_category { is_line_for(line, deal, bills, at) })
-    and adds_up_to(expenses.by_category, expenses.total)
+    and categories_add_up_to(expenses.by_category, expenses.total)
 }
 
 // `at` is the category's position in the deal.
@@ -67,7 +70,7 @@ pub spec fn is_line_for(line: CategorySplit, deal: Deal, bills: [Bill], at: Int)
     and line.split.late.units == late_cents_in(deal, bills, entry.key)
 }
 
-pub spec fn adds_up_to(lines: [CategorySplit], total: Split) -> Bool {
+pub spec fn categories_add_up_to(lines: [CategorySplit], total: Split) -> Bool {
   lines.sum(line => line.split.allowed.units) == total.allowed.units
     and lines.sum(line => line.split.over_cap.units) == total.over_cap.units
     and lines.sum(line => line.split.late.units) == total.late.units
@@ -91,7 +94,7 @@ internal fn split_expenses(deal: Deal, bills: [Bill]) -> Expenses {
       == tallies[..at].sum(tally => tally.on_time.units)
     invariant by_category.size == at
     invariant every done, line in by_category { is_line_for(line, deal, bills, done) }
-    invariant adds_up_to(by_category, total)
+    invariant categories_add_up_to(by_category, total)
 
     Tally { on_time, late } = tallies[at]
     allowed = min(on_time, entry.value.cap else on_time)
@@ -141,126 +144,4 @@ fn tally_by_category(deal: Deal, bills: [Bill]) -> List<Tally> {
   }
 
   tallies
-}
-
-pub data BillSplit { name: Text, bill: Bill, split: Split }
-
-// The lines of one category's bills add up to this split.
-pub spec fn bills_add_up_to(lines: [BillSplit], category: Text, total: Split) -> Bool {
-  lines.sum(line => if line.bill.category == category { line.split.allowed.units } else { 0 })
-      == total.allowed.units
-    and lines.sum(line => if line.bill.category == category {
-      line.split.over_cap.units
-    } else {
-      0
-    }) == total.over_cap.units
-    and lines.sum(line => if line.bill.category == category { line.split.late.units } else { 0 })
-      == total.late.units
-}
-
-// Each bill has one line, they're in order of date, and each is split after those above it.
-pub spec fn is_split_of_bills(lines: [BillSplit], deal: Deal, bills: Map<Text, Bill>) -> Bool {
-  listed = lines.map(line => line.bill)
-  is_permutation(lines.map(line => line.name), bills.keys())
-    and is_permutation(listed, bills.values())
-    and (every line in lines { bills.get(line.name) == line.bill })
-    and (every at in 1..lines.size { lines[at - 1].bill.submitted <= lines[at].bill.submitted })
-    and every at, line in lines { is_split_after(line, deal, listed[..at]) }
-}
-
-pub spec fn is_split_after(line: BillSplit, deal: Deal, earlier: [Bill]) -> Bool {
-  BillSplit { bill, split, .. } = line
-  category = deal.expenses.get(bill.category) else return false
-  used = on_time_cents(deal, earlier, bill.category)
-  on_time = if bill.submitted <= deal.expense_deadline { bill.amount.units } else { 0 }
-  split.allowed.units == within_cap(used + on_time, category) - within_cap(used, category)
-    and split.over_cap.units == on_time - split.allowed.units
-    and split.late.units == bill.amount.units - on_time
-}
-
-// Lists the bills by date, and on one date in the books' order. Those that are on time use up their
-// category's cap in that order.
-internal fn split_bills(deal: Deal, bills: Map<Text, Bill>) -> List<BillSplit> {
-  proved require bills.values().all(bill => deal.expenses.has(bill.category))
-
-  claim is_split_of_bills(result, deal, bills)
-
-  by_date = bills.entry_list().sorted_by(entry => entry.value.submitted)
-
-  // What's left under each of the deal's caps.
-  var rooms = deal.expenses.values().map(category => category.cap), lines = List<BillSplit>()
-  spec listed = by_date.map(entry => entry.value)
-  for at, entry in by_date {
-    invariant rooms.size == deal.expenses.size and lines.size == at
-    invariant every done, line in lines {
-      line.name == by_date[done].key and line.bill == listed[done]
-    }
-
-    invariant every done, line in lines { is_split_after(line, deal, listed[..done]) }
-    invariant every place, room in rooms { room?.units == unused_cents(deal, listed[..at], place) }
-
-    bill = entry.value
-    var split = Split { allowed: 0, over_cap: 0, late: bill.amount }
-    if bill.submitted <= deal.expense_deadline {
-      edit room = rooms[deal.expenses.position(bill.category) else never]
-      allowed = min(bill.amount, room else bill.amount)
-      if room is some(left) { room = left - allowed }
-      split = Split { allowed, over_cap: bill.amount - allowed, late: 0 }
-    }
-
-    lines.push(BillSplit { name: entry.key, bill, split })
-  }
-
-  proof permutation_map(by_date, bills.entry_list(), entry => entry.key)
-  proof permutation_map(by_date, bills.entry_list(), entry => entry.value)
-  prove lines.map(line => line.bill) == listed
-  prove lines.map(line => line.name) == by_date.map(entry => entry.key)
-  lines
-}
-
-// `at` is the category's position in the deal.
-spec fn unused_cents(deal: Deal, bills: [Bill], at: Int) -> Int? {
-  entry = try deal.expenses.entry_list().get(at)
-  cap = try entry.value.cap
-  max(cap.units - on_time_cents(deal, bills, entry.key), 0)
-}
-
-// A category's bills add up to its line of the expenses.
-internal proof fn bills_add_up(
-  lines: [BillSplit],
-  deal: Deal,
-  bills: Map<Text, Bill>,
-  expenses: Expenses,
-) {
-  require is_split_of_bills(lines, deal, bills), is_breakdown_of(expenses, deal, bills.values())
-
-  claim every row in expenses.by_category { bills_add_up_to(lines, row.category, row.split) }
-
-  prove every at, row in expenses.by_category {
-    bills_add_up_to(lines, row.category, row.split)
-  } by {
-    a_cap_is_used_up_in_turn(lines, deal, row.category, deal.expenses.value_at(at))
-  }
-}
-
-proof fn a_cap_is_used_up_in_turn(lines: [BillSplit], deal: Deal, name: Text, category: Category) {
-  spec listed = lines.map(line => line.bill)
-
-  require deal.expenses.get(name) == category
-  require every at, line in lines { is_split_after(line, deal, listed[..at]) }
-
-  spec on_time = on_time_cents(deal, listed, name)
-
-  claim lines.sum(line => if line.bill.category == name { line.split.allowed.units } else { 0 })
-    == within_cap(on_time, category)
-  claim lines.sum(line => if line.bill.category == name { line.split.over_cap.units } else { 0 })
-    == on_time - within_cap(on_time, category)
-  claim lines.sum(line => if line.bill.category == name { line.split.late.units } else { 0 })
-    == late_cents_in(deal, listed, name)
-
-  if lines.size > 0 {
-    earlier = lines[..lines.size - 1]
-    prove earlier.map(line => line.bill) == listed[..lines.size - 1]
-    a_cap_is_used_up_in_turn(earlier, deal, name, category)
-  }
 }

@@ -3,10 +3,13 @@
 pub module
 
 import json { Json }
+import ./bill_splits {
+  is_split_of_bills, is_total_of_category, split_bills, split_bills_match_the_expenses,
+}
 import ./books { Books }
 import ./corrections { Correction }
 import ./deal { Deal }
-import ./expenses { BillSplit, bills_add_up, bills_add_up_to, is_split_of_bills, split_bills }
+import ./expenses { BillSplit }
 import ./money { Amount, Usd }
 import ./reopening { ReopenError, Reopening, Signed, reopen }
 import ./revisions { Revision, revisions_of }
@@ -116,7 +119,7 @@ pub fn itemize(deal: Deal, signed: Signed, corrections: [Correction]) -> Itemize
 
   claim if succeeds {
     every row in result.reopening.after.expenses.by_category {
-      bills_add_up_to(result.bills, row.category, row.split)
+      is_total_of_category(result.bills, row.category, row.split)
     }
   }
 
@@ -133,7 +136,9 @@ pub fn itemize(deal: Deal, signed: Signed, corrections: [Correction]) -> Itemize
 
   reopening = reopen(deal, signed, corrections)
   bills = split_bills(deal, reopening.to_sign.books.bills)
-  proof bills_add_up(bills, deal, reopening.to_sign.books.bills, reopening.after.expenses)
+  proof split_bills_match_the_expenses(
+    bills, deal, reopening.to_sign.books.bills, reopening.after.expenses,
+  )
 
   revisions = revisions_of(signed.books, corrections)
   outcomes = totals_after_each(deal, signed.books, corrections)
