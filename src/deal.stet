@@ -32,6 +32,13 @@ pub spec fn normalized(deal: Deal) -> Deal {
   if deal.minimum_payment == 0 { Deal { ..deal, minimum_payment: none } } else { deal }
 }
 
+// A minimum of 0 is dropped, so that a signed file doesn't print it.
+internal fn Deal.for_signing(self) -> Deal {
+  claim identical(result, normalized(self))
+
+  Deal { ..self, minimum_payment: if @minimum() > 0 { @minimum_payment } else { none } }
+}
+
 pub type PerformanceCount = Int where it >= 1
 pub type Attendance = Int where it >= 0
 

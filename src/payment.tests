@@ -6,10 +6,9 @@ import ./example_files {
   deal_with_minimum, example_deal, example_statement, new_bill_json, new_sales_json, signed_with,
 }
 import ./main { with_example }
-import ./money { Amount, max_amount }
-import ./reopening { Payment, Signed, reopen }
+import ./money { max_amount }
+import ./reopening { Signed, reopen }
 import ./samples { canceled, closing_night, refunds, sample_books, with_minimum }
-import ./settlement { Payout }
 
 test "a balance under the minimum is carried forward, and any other is paid whole" {
   (paid, payment, paid_afterward): (Payout, Payment, Payout) = each(

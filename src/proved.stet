@@ -13,8 +13,9 @@ import ./expenses { allowed_cents, billed_cents, on_time_cents, within_cap }
 import ./guarantee { kept_parts }
 import ./itemized { Effect, Itemized, covered, is_chain, itemize }
 import ./money { Amount }
+import ./payment { Payment, carried_cents }
 import ./problem { can_settle }
-import ./reopening { Payment, Reopening, Signed, carried_cents, received_cents, reopen }
+import ./reopening { Reopening, Signed, received_cents, reopen }
 import ./replay {
   as_bill, is_replay, names_bill, none_refused, refusal_after, replayed_bill, replayed_performance,
 }

@@ -9,7 +9,8 @@ import ./books { Books }
 import ./corrections { Correction, Draft, Refusal }
 import ./deal { Deal, Term, first_difference, minimum_cents, normalized }
 import ./expenses { billed_cents }
-import ./money { Amount, Usd, dollars, max_amount }
+import ./money { Usd, dollars, max_amount }
+import ./payment { carried_cents, pay_or_carry }
 import ./problem { Problem, can_settle, has_problem }
 import ./replay {
   adds_no_respelling, audience_given, is_first_refused, is_replay, keeps_bills, none_refused,
@@ -29,14 +30,8 @@ pub Signed is Json { null_is_none = false }
 // One party's supplemental settlement. `change` is `revised` less `signed`.
 pub data Supplement { signed: Usd, revised: Usd, change: Usd }
 
-// The money that has to change hands now, or else the balance that a party owes, which is carried
-// forward. Its amount is always above zero.
-pub type Payment =
-  | nothing
-  | venue_pays(Usd)
-  | company_repays(Usd)
-  | venue_owes(Usd)
-  | company_owes(Usd)
+// Callers of `reopen` can import this from here.
+pub type Payment = payment.Payment
 
 // Other modules can't change its fields, so its figures stay with the deal that they came from.
 pub type Reopening {
@@ -88,15 +83,6 @@ pub spec fn received_cents(signed: Signed, payment: Payment) -> Int {
     :nothing | :venue_owes(_) | :company_owes(_) => signed.paid_to_company.units
     :venue_pays(amount) => signed.paid_to_company.units + amount.units
     :company_repays(amount) => signed.paid_to_company.units - amount.units
-  }
-}
-
-// The balance that's carried forward, in cents. It's negative if the company owes it.
-pub spec fn carried_cents(payment: Payment) -> Int {
-  match payment {
-    :nothing | :venue_pays(_) | :company_repays(_) => 0
-    :venue_owes(amount) => amount.units
-    :company_owes(amount) => -amount.units
   }
 }
 
@@ -265,13 +251,8 @@ pub fn reopen(deal: Deal, signed: Signed, corrections: [Correction]) -> Reopenin
   company = supplement(signed.paid_to_company, after.company)
   venue = supplement(before.venue + underpaid_at_signing, after.venue)
 
-  payment = payment_for(signed.paid_to_company, after, deal.minimum())
-  is_carried = payment is :venue_owes(_) | :company_owes(_)
-  paid_to_company = if is_carried { signed.paid_to_company } else { after.company }
-
-  // A minimum of 0 isn't printed.
-  minimum_payment = if deal.minimum() > 0 { deal.minimum_payment } else { none }
-  to_sign = Signed { paid_to_company, books, deal: Deal { ..deal, minimum_payment } }
+  (payment, paid_to_company) = pay_or_carry(signed.paid_to_company, after, deal.minimum())
+  to_sign = Signed { paid_to_company, books, deal: deal.for_signing() }
   Reopening { payment, company, venue, underpaid_at_signing, before, after, to_sign }
 }
 
@@ -321,16 +302,4 @@ type Position = Usd where max_amount * -3 <= it <= max_amount * 2
 
 fn supplement(signed: Position, revised: Position) -> Supplement {
   Supplement { signed, revised, change: revised - signed }
-}
-
-fn payment_for(paid: Payout, revised: Settlement, minimum: Amount) -> Payment {
-  balance = revised.company - paid
-  if balance == 0 { return :nothing }
-
-  // A balance that's carried forward may never be paid, so the guarantee can't wait for it.
-  if -minimum < balance < minimum and paid >= revised.guarantee {
-    return if balance > 0 { :venue_owes(balance) } else { :company_owes(-balance) }
-  }
-
-  if balance > 0 { :venue_pays(balance) } else { :company_repays(-balance) }
 }

@@ -1,5 +1,6 @@
 import ./corrections { NewBill, ReducedBill }
 import ./example_files { example_reopening }
+import ./money { Amount }
 import ./samples { canceled, closing_night, march, overtime, refunds, sample_deal }
 
 test "more refunds are shared, and the company repays its part" {

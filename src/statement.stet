@@ -8,7 +8,8 @@ import ./deal { Cause, Deal }
 import ./expenses { BillSplit, CategorySplit }
 import ./itemized { Effect, Itemized }
 import ./money { Usd, dollars }
-import ./reopening { Payment, Reopening }
+import ./payment { Payment }
+import ./reopening { Reopening }
 import ./revisions { Figure }
 import ./settlement { Basis, Totals }
 
