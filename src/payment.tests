@@ -1,7 +1,6 @@
 // The minimum payment: when a balance is carried forward, and when it's paid whole. Whole
 // statements with a carried balance are in wording.tests.
 import server/scenarios { CommandResult, run_command, write_file }
-import ./deal { Deal }
 import ./example_files {
   deal_with_minimum, example_deal, example_statement, new_bill_json, new_sales_json, signed_with,
 }

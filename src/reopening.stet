@@ -7,14 +7,14 @@ must not panic
 import json { Json }
 import ./books { Books }
 import ./corrections { Correction, Draft, Refusal }
-import ./deal { Deal, Term, first_difference, minimum_cents, normalized }
+import ./deal { Deal, Term, first_difference, normalized }
 import ./expenses { billed_cents }
 import ./money { Usd, dollars, max_amount }
-import ./payment { carried_cents, pay_or_carry }
+import ./payment { carried_cents, cents_to_carry, is_above_zero, pay_or_carry }
 import ./problem { Problem, can_settle, has_problem }
 import ./replay {
-  adds_no_respelling, audience_given, is_first_refused, is_replay, keeps_bills, none_refused,
-  replayed_bill_names, replayed_performance, says_something,
+  adds_no_respelling, each_says_something, is_first_refused, is_replay, keeps_bills,
+  no_audience_while_canceled, none_refused, replayed_bill_names,
 }
 import ./settlement {
   Payout, Settlement, guarantee_cents, is_settlement_of, payout_cents, settle, takings_cents,
@@ -92,31 +92,75 @@ pub spec fn was_signed_under(deal: Deal, signed: Signed) -> Bool {
   normalized(agreed) == normalized(deal)
 }
 
+pub spec fn reconciles(books: Books, company: Usd, venue: Usd) -> Bool {
+  company.units + venue.units + billed_cents(books.bills.values()) == takings_cents(books)
+}
+
+pub spec fn change_adds_up(party: Supplement) -> Bool {
+  party.change.units == party.revised.units - party.signed.units
+}
+
 // Applies the corrections in order, and settles the whole run again. Either all of them are applied
-// or the call fails.
+// or the call fails. The claims are in the order of the rules in NOTES.md, and those that compare
+// two calls are in proved.stet.
 pub fn reopen(deal: Deal, signed: Signed, corrections: [Correction]) -> Reopening
     fails ReopenError {
+  spec paid = signed.paid_to_company.units
+
   claim never panics
   claim terminates
-  claim succeeds
-    == (was_signed_under(deal, signed)
-      and can_settle(deal, signed.books)
-      and none_refused(signed.books, corrections)
-      and can_settle(deal, corrected(signed.books, corrections)))
+
+  // Rule 1: the money that the company really has covers the guarantee.
   claim if succeeds {
-    identical(result.to_sign.books, corrected(signed.books, corrections))
-      and result.to_sign.deal is some(kept)
-      and identical(kept, normalized(deal))
+    received_cents(signed, result.payment) >= guarantee_cents(deal, result.to_sign.books)
   }
 
-  // Nothing is settled under a deal that isn't the signed one. If none was signed, only the
-  // corrections can move money.
+  // Rules 2 and 3: every figure follows from the deal and the books.
+  claim if succeeds {
+    is_settlement_of(result.before, deal, signed.books)
+      and is_settlement_of(result.after, deal, result.to_sign.books)
+      and result.company.revised.units == payout_cents(deal, result.to_sign.books)
+      and result.underpaid_at_signing.units == payout_cents(deal, signed.books) - paid
+  }
+
+  // Rule 4: both parties and the bills account for the takings, before and after.
+  claim if succeeds {
+    change_adds_up(result.company) and change_adds_up(result.venue)
+  }
+
+  claim if succeeds {
+    result.company.signed == signed.paid_to_company
+      and reconciles(signed.books, result.company.signed, result.venue.signed)
+      and reconciles(result.to_sign.books, result.company.revised, result.venue.revised)
+  }
+
+  // Rule 5: nothing is paid twice. The company ends up with exactly its revised payout, but for
+  // what's carried forward, and one invoice can't come in again with other capitals or spaces.
+  claim if succeeds {
+    received_cents(signed, result.payment) + carried_cents(result.payment)
+      == payout_cents(deal, result.to_sign.books)
+  }
+
+  claim if succeeds { is_above_zero(result.payment) }
+  claim if succeeds { adds_no_respelling(signed.books, result.to_sign.books) }
+  claim if succeeds and corrections.is_empty() and paid == payout_cents(deal, signed.books) {
+    result.payment == :nothing
+  }
+
+  // Rule 6: each correction is applied in its turn, or else the first bad one is named.
+  claim if succeeds { is_replay(signed.books, corrections, result.to_sign.books) }
+  claim if succeeds { keeps_bills(signed.books, result.to_sign.books) }
+  claim if succeeds { each_says_something(corrections) }
+  claim if succeeds { no_audience_while_canceled(signed.books, corrections) }
+  claim if fails :in_correction(index, refusal) {
+    is_first_refused(signed.books, corrections, index, refusal)
+  }
+
+  // Rule 7: nothing is settled under a deal that isn't the signed one. If none was signed, only the
+  // corrections can move money. The deals are compared first, then the signed books are checked,
+  // and then the signed amount.
   claim if succeeds and signed.deal is some(agreed) { normalized(agreed) == normalized(deal) }
-  claim if succeeds and signed.deal is none {
-    signed.paid_to_company.units == payout_cents(deal, signed.books)
-  }
-
-  // The deals are compared first, then the signed books are checked, and then the signed amount.
+  claim if succeeds and signed.deal is none { paid == payout_cents(deal, signed.books) }
   claim if signed.deal is some(agreed) and first_difference(agreed, deal) is some(term) {
     fails :different_deal(named) and named == term
   }
@@ -129,40 +173,29 @@ pub fn reopen(deal: Deal, signed: Signed, corrections: [Correction]) -> Reopenin
     == (signed.deal is none
       and can_settle(deal, signed.books)
       and not was_signed_under(deal, signed))
-  claim if fails :unconfirmed_deal(paid, payout) {
-    paid == signed.paid_to_company and payout.units == payout_cents(deal, signed.books)
+  claim if fails :unconfirmed_deal(stated, payout) {
+    stated == signed.paid_to_company and payout.units == payout_cents(deal, signed.books)
   }
 
-  // No correction is skipped: each is applied in its turn, or else the first bad one is named.
+  // Rule 8: the next reopening starts from these books, this deal and the money that was received.
   claim if succeeds {
-    is_replay(signed.books, corrections, result.to_sign.books)
-      and keeps_bills(signed.books, result.to_sign.books)
+    identical(result.to_sign.books, corrected(signed.books, corrections))
+      and result.to_sign.deal is some(kept)
+      and identical(kept, normalized(deal))
+      and result.to_sign.paid_to_company.units == received_cents(signed, result.payment)
   }
 
-  claim if fails :in_correction(index, refusal) {
-    is_first_refused(signed.books, corrections, index, refusal)
-  }
-
-  // A figure that was forgotten can't pass for one that's unchanged.
+  // Rule 10: a balance under the minimum is carried forward, unless the guarantee is unpaid.
   claim if succeeds {
-    every correction in corrections { says_something(correction) }
+    carried_cents(result.payment) == cents_to_carry(deal, result.to_sign.books, paid)
   }
 
-  // Nor can an audience be entered for a night that's canceled at the time, where it wouldn't
-  // count.
-  claim if succeeds {
-    every at, correction in corrections {
-      if correction is :takings(change) and audience_given(correction) > 0 {
-        replayed_performance(signed.books, corrections[..at], change.performance) is some(night)
-          and night.canceled is none
-      }
-    }
-  }
-
-  // One invoice can't come in again with other capitals or spaces.
-  claim if succeeds { adds_no_respelling(signed.books, result.to_sign.books) }
-
-  // A problem is blamed on the books that have it.
+  // Nothing is refused without cause, and a problem is blamed on the books that have it.
+  claim succeeds
+    == (was_signed_under(deal, signed)
+      and can_settle(deal, signed.books)
+      and none_refused(signed.books, corrections)
+      and can_settle(deal, corrected(signed.books, corrections)))
   claim if fails :in_signed_books(reason) { has_problem(deal, signed.books, reason) }
   claim if fails :in_corrected_books(reason) | :in_new_bill(_, reason) {
     can_settle(deal, signed.books)
@@ -173,63 +206,6 @@ pub fn reopen(deal: Deal, signed: Signed, corrections: [Correction]) -> Reopenin
     reason is :unknown_category(bill, _)
       and corrections.get(index) is some(:new_bill(new))
       and new.bill == bill
-  }
-
-  // The company ends up with exactly its revised payout, but for what's carried forward. The money
-  // that it really has covers the guarantee, and is what the next reopening starts from.
-  claim if succeeds {
-    received = received_cents(signed, result.payment)
-    payout = payout_cents(deal, result.to_sign.books)
-    received + carried_cents(result.payment) == payout
-      and received >= guarantee_cents(deal, result.to_sign.books)
-      and payout == result.company.revised.units
-      and received == result.to_sign.paid_to_company.units
-  }
-
-  // A balance is carried forward, whole, just when it's under the minimum and the company already
-  // has its guarantee. Any other is paid whole.
-  claim if succeeds {
-    paid = signed.paid_to_company.units
-    balance = payout_cents(deal, result.to_sign.books) - paid
-    waits =
-      balance.abs() < minimum_cents(deal) and paid >= guarantee_cents(deal, result.to_sign.books)
-    carried_cents(result.payment) == if waits { balance } else { 0 }
-  }
-
-  // Both parties and the bills account for the takings, before and after.
-  claim if succeeds {
-    result.company.signed == signed.paid_to_company
-      and reconciles(signed.books, result.company.signed, result.venue.signed)
-      and reconciles(result.to_sign.books, result.company.revised, result.venue.revised)
-  }
-
-  claim if succeeds {
-    result.company.change.units == result.company.revised.units - result.company.signed.units
-      and result.venue.change.units == result.venue.revised.units - result.venue.signed.units
-  }
-
-  // Who pays is never left to the sign of the amount.
-  claim if succeeds
-      and result.payment is :venue_pays(amount)
-        | :company_repays(amount)
-        | :venue_owes(amount)
-        | :company_owes(amount) {
-    amount > 0
-  }
-
-  // The statement is printed from these.
-  claim if succeeds {
-    is_settlement_of(result.before, deal, signed.books)
-      and is_settlement_of(result.after, deal, result.to_sign.books)
-      and result.underpaid_at_signing.units
-        == payout_cents(deal, signed.books) - signed.paid_to_company.units
-  }
-
-  // A settlement that's right, and has no corrections, moves no money.
-  claim if succeeds
-      and corrections.is_empty()
-      and signed.paid_to_company.units == payout_cents(deal, signed.books) {
-    result.payment == :nothing
   }
 
   if signed.deal is some(agreed) and first_difference(agreed, deal) is some(term) {
@@ -254,10 +230,6 @@ pub fn reopen(deal: Deal, signed: Signed, corrections: [Correction]) -> Reopenin
   (payment, paid_to_company) = pay_or_carry(signed.paid_to_company, after, deal.minimum())
   to_sign = Signed { paid_to_company, books, deal: deal.for_signing() }
   Reopening { payment, company, venue, underpaid_at_signing, before, after, to_sign }
-}
-
-pub spec fn reconciles(books: Books, company: Usd, venue: Usd) -> Bool {
-  company.units + venue.units + billed_cents(books.bills.values()) == takings_cents(books)
 }
 
 fn corrected(signed: Books, corrections: [Correction]) -> Books fails ReopenError {

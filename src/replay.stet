@@ -223,3 +223,18 @@ pub spec fn is_first_refused(
     and none_refused(signed, corrections[..at])
     and refusal_after(signed, corrections[..at], correction) == refusal
 }
+
+// A figure that was forgotten can't pass for one that's unchanged.
+pub spec fn each_says_something(corrections: [Correction]) -> Bool {
+  every correction in corrections { says_something(correction) }
+}
+
+// No audience is entered for a night that's canceled at the time, where it wouldn't count.
+pub spec fn no_audience_while_canceled(signed: Books, corrections: [Correction]) -> Bool {
+  every at, correction in corrections {
+    if correction is :takings(change) and audience_given(correction) > 0 {
+      replayed_performance(signed, corrections[..at], change.performance) is some(night)
+        and night.canceled is none
+    }
+  }
+}
