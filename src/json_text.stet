@@ -52,13 +52,13 @@ pub fn unquoted(string: [u8]) -> Text {
 }
 
 // An item's index counts from 0.
-pub type Step = member(Text) | item(index: Int)
+pub type Segment = member(Text) | item(index: Int)
 
-// The steps from the top of the text to the value at `offset`. If that's inside a member's name,
-// they end at its object.
-pub fn path_to(text: [u8], offset: Size) -> List<Step> {
+// The path from the top of the text to the value at `offset`. If that's inside a member's name,
+// it ends at its object.
+pub fn path_to(text: [u8], offset: Size) -> List<Segment> {
   // This has an entry for each list or object that's open, which is none between two members.
-  var open = List<Step?>(), at: Size = 0
+  var open = List<Segment?>(), at: Size = 0
   while next_token(text, at) is some(token) and token.end <= offset {
     at = token.end
     match token.kind {
@@ -67,12 +67,12 @@ pub fn path_to(text: [u8], offset: Size) -> List<Step> {
       :close => _ = open.pop()
       :name => open[open.size - 1] = :member(unquoted(text[token.start..token.end]))
       :comma => {
-        edit step = open[open.size - 1]
-        step = if step is some(:item(index)) { :item(index + 1) } else { none }
+        edit segment = open[open.size - 1]
+        segment = if segment is some(:item(index)) { :item(index + 1) } else { none }
       }
       :colon | :value => {}
     }
   }
 
-  open.filter_map(step => step)
+  open.filter_map(segment => segment)
 }

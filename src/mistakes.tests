@@ -1,5 +1,4 @@
 // A refusal of a file leads to the mistake: names as the manager knows them, and places from 1.
-import json
 import server/scenarios { run_command, write_file }
 import ./corrections { Correction }
 import ./deal { Bonus }
