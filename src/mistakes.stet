@@ -36,24 +36,34 @@ fn path_of(error: json.Error, contents: [u8]) -> List<Segment> {
   path
 }
 
-// Has an arm for each list that the files can hold, whose items are counted from 1.
+// As in `"deal": bonus 2: "amount": `.
 fn place(path: [Segment], line: Int?) -> Text {
-  match path {
-    [:item(index), ..] => "correction {index + 1}: {field(path[1..], line)}"
-    [:member("bonuses"), :item(index), ..] => "bonus {index + 1}: {field(path[2..], line)}"
-    [:member("deal"), :member("bonuses"), :item(_), ..] => "\"deal\": {place(path[1..], line)}"
-    else => field(path, line)
+  var items = "", names = List<Text>()
+  for segment in path {
+    match segment {
+      :member(name) => names.push(printable(name))
+      :item(index) => {
+        items.add(item_place(names, index + 1))
+        names.clear()
+      }
+    }
   }
+
+  items + field_place(names, line)
 }
 
-// As in `"books.bills.crew.amount, line 12": `. It's empty if the path is.
-fn field(path: [Segment], line: Int?) -> Text {
-  if path.is_empty() { return "" }
+// The corrections are a whole file, so no name leads to them. The only list that should have a name
+// is a deal's "bonuses".
+fn item_place(path_to_list: [Text], number: Int) -> Text {
+  if path_to_list.is_empty() { return "correction {number}: " }
 
-  names = path.map(segment => {
-    :member(name) = segment else panic("the files have no other lists")
-    printable(name)
-  })
+  path_to_deal = path_to_list[..path_to_list.size - 1]
+  "{field_place(path_to_deal, none)}bonus {number}: "
+}
+
+// As in `"books.bills.crew.amount, line 12": `. It's empty if there are no names.
+fn field_place(names: [Text], line: Int?) -> Text {
+  if names.is_empty() { return "" }
 
   on_line = if line is some(number) { ", line {number}" } else { "" }
   "\"{names.join(".")}{on_line}\": "

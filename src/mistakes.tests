@@ -202,6 +202,12 @@ test "any mistake in a correction or a bonus is reported with its field, and its
   expect_counted_from_one(bonus_texts, "signed", mark + signed, "}}", `"deal": bonus`)
 }
 
+// The reader goes through all of a correction that has no "type", so it may stop inside any value.
+test "a mistake inside a list that a correction shouldn't have is still refused" {
+  expect library_refusal("corrections", `[{"sales": [1, {"\ud800": 1}]}]`)
+    == "correction 1: bonus 2: has half of a surrogate pair"
+}
+
 test "a syntax error in a correction is reported by its line and column" with scenarios {
   expect_refusal(
     "corrections",
