@@ -67,11 +67,11 @@ pub fn totals_after_each(deal: Deal, signed: Books, corrections: [Correction]) -
     }
 
     name = correction.target()
-    nights.count_named(deal, draft.books.performances, name, -1)
-    bills.count_named(deal, draft.books.bills, name, -1)
+    nights.take_out(deal, draft.books.performances, name)
+    bills.take_out(deal, draft.books.bills, name)
     draft.apply(correction) catch _ { never }
-    nights.count_named(deal, draft.books.performances, name, 1)
-    bills.count_named(deal, draft.books.bills, name, 1)
+    nights.put_in(deal, draft.books.performances, name)
+    bills.put_in(deal, draft.books.bills, name)
 
     outcome = totals_from(deal, ladder, nights, bills, proof_only(draft.books))
     proof any_replay_has_this_outcome(outcome, deal, signed, corrections[..at + 1], draft.books)
@@ -100,50 +100,60 @@ data BillSums {
   on_time: List<i128>,  // for each of the deal's categories
 }
 
-// 1 counts an entry in, and -1 takes it out again.
-type Sign = i128 where it == 1 or it == -1
-
 fn NightSums.new(deal: Deal, nights: [Performance]) -> NightSums {
   claim result.are_of(deal, nights)
 
   var sums = NightSums {}
   for at, night in nights {
     proof night_sums_have_room(sums, deal, nights[..at])
-    sums.count(deal, night, 1)
+    sums.add(deal, night)
   }
 
   sums
 }
 
-fn NightSums.count_named(
-  edit self,
-  deal: Deal,
-  nights: Map<Text, Performance>,
-  name: Str,
-  sign: Sign,
-) {
-  proved require @are_of(deal, if sign == 1 { apart_from(nights, name) } else { nights.values() })
+// Stops counting the performance of this name, if there is one.
+fn NightSums.take_out(edit self, deal: Deal, nights: Map<Text, Performance>, name: Str) {
+  proved require @are_of(deal, nights.values())
 
-  claim @are_of(deal, if sign == 1 { nights.values() } else { apart_from(nights, name) })
+  claim @are_of(deal, apart_from(nights, name))
 
   night = nights.get(name) else return
-  proof night_sums_have_room(
-    self,
-    deal,
-    if sign == 1 { apart_from(nights, name) } else { nights.values() },
-  )
-  @count(deal, night, sign)
+  proof night_sums_have_room(self, deal, nights.values())
+  @subtract(deal, night)
 }
 
-fn NightSums.count(edit self, deal: Deal, night: Performance, sign: Sign) {
+// Starts counting the performance of this name, if there is one.
+fn NightSums.put_in(edit self, deal: Deal, nights: Map<Text, Performance>, name: Str) {
+  proved require @are_of(deal, apart_from(nights, name))
+
+  claim @are_of(deal, nights.values())
+
+  night = nights.get(name) else return
+  proof night_sums_have_room(self, deal, apart_from(nights, name))
+  @add(deal, night)
+}
+
+fn NightSums.add(edit self, deal: Deal, night: Performance) {
   proved require @have_room()
 
-  @sales += sign * night.sales.units
-  @takings += sign * (night.sales.units - night.refunds.units)
-  if night.refunds > night.sales { @over_refunded += sign }
-  @recorded += sign * night.attendance
-  if night.canceled is none { @audience += sign * night.attendance }
-  @kept += sign * kept_percent(deal.cancellation, night).units
+  @sales += night.sales.units
+  @takings += night.sales.units - night.refunds.units
+  if night.refunds > night.sales { @over_refunded += 1 }
+  @recorded += night.attendance
+  if night.canceled is none { @audience += night.attendance }
+  @kept += kept_percent(deal.cancellation, night).units
+}
+
+fn NightSums.subtract(edit self, deal: Deal, night: Performance) {
+  proved require @have_room()
+
+  @sales -= night.sales.units
+  @takings -= night.sales.units - night.refunds.units
+  if night.refunds > night.sales { @over_refunded -= 1 }
+  @recorded -= night.attendance
+  if night.canceled is none { @audience -= night.attendance }
+  @kept -= kept_percent(deal.cancellation, night).units
 }
 
 fn BillSums.new(deal: Deal, bills: [Bill]) -> BillSums {
@@ -153,54 +163,72 @@ fn BillSums.new(deal: Deal, bills: [Bill]) -> BillSums {
   for at, bill in bills {
     spec before = sums
     proof bill_sums_have_room(sums, deal, bills[..at])
-    sums.count(deal, bill, 1)
+    sums.add(deal, bill)
     proof one_more_bill(before, sums, deal, bills[..at], bills[..at + 1], bill)
   }
 
   sums
 }
 
-fn BillSums.count_named(edit self, deal: Deal, bills: Map<Text, Bill>, name: Str, sign: Sign) {
-  proved require @are_of(deal, if sign == 1 { apart_from(bills, name) } else { bills.values() })
+// Stops counting the bill of this name, if there is one.
+fn BillSums.take_out(edit self, deal: Deal, bills: Map<Text, Bill>, name: Str) {
+  proved require @are_of(deal, bills.values())
 
-  claim @are_of(deal, if sign == 1 { bills.values() } else { apart_from(bills, name) })
+  claim @are_of(deal, apart_from(bills, name))
 
   bill = bills.get(name) else return
-  spec before = self
-  proof bill_sums_have_room(
-    self,
-    deal,
-    if sign == 1 { apart_from(bills, name) } else { bills.values() },
-  )
-  @count(deal, bill, sign)
-  proof one_more_bill(
-    if sign == 1 { before } else { self },
-    if sign == 1 { self } else { before },
-    deal,
-    apart_from(bills, name),
-    bills.values(),
-    bill,
-  )
+  proof bill_sums_have_room(self, deal, bills.values())
+  @subtract(deal, bill)
+  proof one_more_bill(self, old self, deal, apart_from(bills, name), bills.values(), bill)
 }
 
-fn BillSums.count(edit self, deal: Deal, bill: Bill, sign: Sign) {
+// Starts counting the bill of this name, if there is one.
+fn BillSums.put_in(edit self, deal: Deal, bills: Map<Text, Bill>, name: Str) {
+  proved require @are_of(deal, apart_from(bills, name))
+
+  claim @are_of(deal, bills.values())
+
+  bill = bills.get(name) else return
+  proof bill_sums_have_room(self, deal, apart_from(bills, name))
+  @add(deal, bill)
+  proof one_more_bill(old self, self, deal, apart_from(bills, name), bills.values(), bill)
+}
+
+fn BillSums.add(edit self, deal: Deal, bill: Bill) {
   proved require @have_room(), @on_time.size == deal.expenses.size
 
-  claim if sign == 1 { @exceed(old self, deal, bill) } else { (old self).exceed(self, deal, bill) }
+  claim @exceed(old self, deal, bill)
 
-  cents = sign * bill.amount.units
+  cents = bill.amount.units
   is_late = bill.submitted > deal.expense_deadline
   @billed += cents
   if is_late { @late += cents }
-
-  if deal.expenses.position(bill.category) is some(at) {
-    if is_late { return }
-    category = deal.expenses.value_at(at)
-    @allowed += capped(@on_time[at] + cents, category) - capped(@on_time[at], category)
-    @on_time[at] += cents
-  } else {
-    @unlisted += sign
+  match deal.expenses.position(bill.category) {
+    some(at) => if not is_late { @set_on_time(deal, at, @on_time[at] + cents) }
+    none => @unlisted += 1
   }
+}
+
+fn BillSums.subtract(edit self, deal: Deal, bill: Bill) {
+  proved require @have_room(), @on_time.size == deal.expenses.size
+
+  claim (old self).exceed(self, deal, bill)
+
+  cents = bill.amount.units
+  is_late = bill.submitted > deal.expense_deadline
+  @billed -= cents
+  if is_late { @late -= cents }
+  match deal.expenses.position(bill.category) {
+    some(at) => if not is_late { @set_on_time(deal, at, @on_time[at] - cents) }
+    none => @unlisted -= 1
+  }
+}
+
+// Keeps `allowed` in step. `at` is the category's position in the deal.
+inline fn BillSums.set_on_time(edit self, deal: Deal, at: Size, cents: i128) {
+  category = deal.expenses.value_at(at)
+  @allowed += capped(cents, category) - capped(@on_time[at], category)
+  @on_time[at] = cents
 }
 
 fn capped(cents: i128, category: Category) -> i128 {
