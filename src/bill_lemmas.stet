@@ -152,16 +152,5 @@ proof fn a_bill_changes_only_its_category(deal: Deal, before: Books, after: Book
         }
 
   permutation_of_equal_maps(after.performances, before.performances)
-  prove every name: Text {
-    on_time_cents(deal, now, name) == on_time_cents(deal, was + [bill], name)
-  }
-
-  if deal.expenses.position(bill.category) is some(at) {
-    sum_differs_at(
-      deal.expenses.entry_list(),
-      at,
-      entry => within_cap(on_time_cents(deal, now, entry.key), entry.value),
-      entry => within_cap(on_time_cents(deal, was, entry.key), entry.value),
-    )
-  }
+  allowed_with_one_more_bill(deal, was, now, bill)
 }

@@ -23,6 +23,7 @@ import ./running { is_outcome_after }
 import ./settlement {
   Totals, are_totals_of, bonus_cents, guarantee_cents, payout_cents, settle, takings_cents,
 }
+import ./shared_lemmas { allowed_with_one_more_bill, equal_books_have_equal_sums }
 
 // The payout is at least the exact, unrounded guarantee that survives. Both sides are multiplied
 // out, so that there's no division.
@@ -246,13 +247,7 @@ pub proof fn the_order_of_the_books_changes_nothing(deal: Deal, one: Books, othe
   claim takings_cents(one) == takings_cents(other)
   claim billed_cents(one.bills.values()) == billed_cents(other.bills.values())
 
-  permutation_of_equal_maps(one.performances, other.performances)
-  permutation_of_equal_maps(one.bills, other.bills)
-  prove every name: Text {
-    on_time_cents(deal, one.bills.values(), name) == on_time_cents(deal, other.bills.values(), name)
-  }
-
-  prove allowed_cents(deal, one.bills.values()) == allowed_cents(deal, other.bills.values())
+  equal_books_have_equal_sums(deal, one, other)
 }
 
 // Neither party is ever left short by as much as the minimum. `signed` is any settlement at all, so

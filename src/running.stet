@@ -13,6 +13,7 @@ import ./money { Amount, Usd, max_amount }
 import ./problem { can_settle }
 import ./replay { apart_from, is_replay, none_refused, replayed_bill_names }
 import ./settlement { Totals, are_totals_of, audience, bonus_cents, divide, takings_cents }
+import ./shared_lemmas { allowed_with_one_more_bill, equal_books_have_equal_sums }
 
 // The outcome is none if the books can't be settled, and otherwise their totals.
 pub spec fn is_outcome_of(outcome: Totals?, deal: Deal, books: Books) -> Bool {

@@ -54,18 +54,7 @@ proof fn one_more_bill(
 
   claim more.are_of(deal, after) == fewer.are_of(deal, before)
 
-  prove every name: Text {
-    on_time_cents(deal, after, name) == on_time_cents(deal, before + [bill], name)
-  }
-
-  if deal.expenses.position(bill.category) is some(at) {
-    sum_differs_at(
-      deal.expenses.entry_list(),
-      at,
-      entry => within_cap(on_time_cents(deal, after, entry.key), entry.value),
-      entry => within_cap(on_time_cents(deal, before, entry.key), entry.value),
-    )
-  }
+  allowed_with_one_more_bill(deal, before, after, bill)
 }
 
 // One more entry can be counted in or out with no overflow.
@@ -158,12 +147,6 @@ proof fn equal_books_have_one_outcome(outcome: Totals?, deal: Deal, one: Books, 
 
   claim is_outcome_of(outcome, deal, other)
 
-  permutation_of_equal_maps(one.performances, other.performances)
-  permutation_of_equal_maps(one.bills, other.bills)
-  prove every name: Text {
-    on_time_cents(deal, one.bills.values(), name) == on_time_cents(deal, other.bills.values(), name)
-  }
-
-  prove allowed_cents(deal, one.bills.values()) == allowed_cents(deal, other.bills.values())
+  equal_books_have_equal_sums(deal, one, other)
   prove can_settle(deal, one) == can_settle(deal, other)
 }
