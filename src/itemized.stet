@@ -142,7 +142,6 @@ pub fn itemize(deal: Deal, signed: Signed, corrections: [Correction]) -> Itemize
 
   revisions = revisions_of(signed.books, corrections)
   outcomes = totals_after_each(deal, signed.books, corrections)
-  prove corrections[..corrections.size] == corrections
   prove if outcomes.last() is some(last) { last is not none }
   effects = effects_of(reopening.before.totals(), outcomes)
   proof effects_follow_the_corrections(effects, outcomes, deal, signed.books, corrections)
@@ -163,8 +162,6 @@ fn effects_of(signed: Totals, outcomes: [Totals?]) -> List<Effect> {
 
   var effects = List<Effect>(), was = signed, first = 1
   for at, outcome in outcomes {
-    invariant is_chain(signed, effects)
-    invariant every effect in effects { is_read_from(effect, outcomes) }
     invariant first == covered(effects, effects.size) + 1 and 1 <= first <= at + 1
     invariant every skipped in first - 1..at { outcomes[skipped] is none }
 

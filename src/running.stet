@@ -59,13 +59,11 @@ pub fn totals_after_each(deal: Deal, signed: Books, corrections: [Correction]) -
   for at, correction in corrections {
     invariant is_replay(signed, corrections[..at], draft.books)
     invariant draft.books.bills.keys() == replayed_bill_names(signed, corrections[..at])
-    invariant draft.books.performances.size == deal.performances
+    invariant outcomes.size == at
+
+    // The sums are always those of the books so far.
     invariant nights.are_of(deal, draft.books.performances.values())
     invariant bills.are_of(deal, draft.books.bills.values())
-    invariant outcomes.size == at
-    invariant every done, outcome in outcomes {
-      is_outcome_after(outcome, deal, signed, corrections[..done + 1])
-    }
 
     name = correction.target()
     nights.take_out(deal, draft.books.performances, name)

@@ -46,7 +46,4 @@ pub proof fn equal_books_have_equal_sums(deal: Deal, one: Books, other: Books) {
 
   permutation_of_equal_maps(one.performances, other.performances)
   permutation_of_equal_maps(one.bills, other.bills)
-  prove every name: Text {
-    on_time_cents(deal, one.bills.values(), name) == on_time_cents(deal, other.bills.values(), name)
-  }
 }
