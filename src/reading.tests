@@ -4,7 +4,7 @@ import server/scenarios { CommandResult, run_command, write_file }
 import ./example_files {
   deal_with_minimum, example_corrections, example_deal, example_signed, new_sales_json, signed_with,
 }
-import ./main { expect_refusal, with_example }
+import ./main { expect_refusal, printed_json, with_example }
 
 // What a caller of the library is told about one of the three files, or none if it's accepted.
 pub fn library_refusal(file: Str, contents: Str) -> Text? {
@@ -152,6 +152,19 @@ test "any number that's negative is refused with its range" (
   for reason in in_signed + in_corrections {
     expect reason.starts_with("must be 0 to ") or reason.starts_with("must be at least ")
   }
+}
+
+test "an amount may be written in quotes" {
+  expect read_deal(deal_with_minimum(`"25"`)).minimum() == 25
+}
+
+test "a percentage of 1 is 1%" with scenarios {
+  deal = example_deal.replace(`"share": 70`, `"share": 1`)
+  with_example(() => {
+    write_file("deal", deal)
+    write_file("signed", signed_with(deal))
+    expect printed_json("deal signed corrections").before.share == 380  // of 38,000
+  })
 }
 
 test "a payment that's out of range is refused with the range" with scenarios {

@@ -53,6 +53,13 @@ test "a mistake in the signed payment is reported and made good" {
   expect reopened.venue == Supplement { signed: 14_100, revised: 14_000, change: -100 }
 }
 
+test "an edit to signed books that hold their deal is paid as a mistake at signing" {
+  var signed = Signed { ..closing_night(), deal: sample_deal() }
+  signed.books.performances["fri"].sales = 21_000
+  reopened = reopen(sample_deal(), signed, [])
+  expect (reopened.underpaid_at_signing, reopened.payment) == (700, :venue_pays(700))
+}
+
 test "a wrong signed amount is made good if the deals have the same values" with scenarios {
   reordered = example_deal
     .replace(`"stagehands": { "cap": 6000.00 },`, "")

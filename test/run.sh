@@ -13,6 +13,11 @@ echo '[]' > none.json
 "$PROGRAM" deal.json next.json none.json --print json > out
 grep -F '"payment": "nothing"' out
 
+# README.md's second reopening, in which a recount loses a bonus.
+echo '[{"type": "takings", "performance": "fri", "attendance": 399}]' > recount.json
+"$PROGRAM" deal.json next.json recount.json > out
+grep -Fx 'Lantern Players repays Harbor Arts Center 1,000.00.' out
+
 # A refusal prints no settlement.
 code=0
 "$PROGRAM" deal.json next.json corrections.json > out 2> err || code=$?
