@@ -1,51 +1,43 @@
 # Reopening a show settlement
 
-A Stet library, and a small command, that revise an arts center's payout to a touring company after
-a canceled performance, late expenses or corrected takings. Given the deal, the signed settlement
-and the corrections, it settles the run again and returns a supplemental settlement for each party.
+On closing night, an arts center pays a touring company the greater of a guaranteed fee and a share
+of the takings after expenses. Later a refund total changes, a bill arrives, or a canceled night is
+ruled the venue's fault. This Stet library, with its small command, settles the run again and says
+who now pays whom, in a supplemental settlement for each party.
 
 ## Running it
+
+The command reads three JSON files:
+
+- [The deal](example/deal.json) has the terms that were agreed before the run.
+- [The signed settlement](example/signed.json) has the books that both parties signed, and what the
+  company has been paid.
+- [The corrections](example/corrections.json) list what has changed since then.
+
+Build it, and run it on the example:
 
     stet build
     tmp/main example/deal.json example/signed.json example/corrections.json
 
-That prints [this statement](example/statement.txt), which ends with
-`Harbor Arts Center pays Lantern Players 4,400.00.` Add `--print json` to get
-[every figure as JSON](example/reopening.json). Once the payment is made, `--print signed` gives the
-signed file for the next reopening:
+That prints [a statement](example/statement.txt) of the signed and revised figures, which ends with:
+
+    Harbor Arts Center pays Lantern Players 4,400.00.
+
+Once the payment is made, `--print signed` gives the signed file for the next reopening. Always send
+it to a new file, since `>` empties the old one before it's read.
 
     tmp/main example/deal.json example/signed.json example/corrections.json --print signed > tmp/next.json
     echo '[{"type": "takings", "performance": "fri", "attendance": 399}]' > tmp/recount.json
     tmp/main example/deal.json tmp/next.json tmp/recount.json
 
-The recount loses a bonus, so the company repays 1,000.00. The command writes no files. It exits
+The recount loses a bonus, so the company repays 1,000.00.
+
+Add `--print json` to get [every figure as JSON](example/reopening.json), or
+[`--itemize`](#itemizing) to see what each correction did. The command writes no files. It exits
 with 1 if it refuses the input, 2 for a wrong option or an unreadable file, and 3 if output was lost.
-Always send `--print signed` to a new file, since `>` empties the old one before it's read.
 
-### Itemizing
-
-    tmp/main example/deal.json example/signed.json example/corrections.json --itemize
-
-That prints [the statement with three more tables](example/itemized.txt):
-
-- **Revised performances**, in the books' order.
-- **Revised bills**, by date submitted and then in the books' order, where new bills come last.
-  On-time bills use up their category's cap in that order. With no bills, it's left out.
-- **Corrections**, from the signed totals down to the revised ones. Each correction's row is what it
-  changes once those before it are applied. Under it is any change to the surviving guarantee, the
-  bonuses, or the expenses that are above their caps or late.
-
-**Reordering the corrections can change their rows,** even when the payment stays the same. A bill
-that's entered while the share wins may cost the company something, and the same bill costs it
-nothing after a refund has left it on its guarantee.
-
-A correction that leaves refunds above sales, or a total too large, has only its label. The next row
-with figures carries its change, and says `counted from correction N`.
-
-With `--print json`, the option adds the field `"itemized"`, with two lists in the tables' order.
-Each of `"bills"` has `bill`, `allowed`, `over_cap` and `late`. `"steps"` has an entry for each
-numbered row with figures: `first` and `last` (the corrections that it covers, from 1), `takings`,
-`bills`, `company`, `venue` and `basis`. With `--print signed`, the option changes nothing.
+The arithmetic of the payment is proved, while reading the files and writing the statement are only
+tested. [The last section](#whats-proved-and-whats-only-tested) says just what that covers.
 
 ## How a run is settled
 
@@ -60,43 +52,36 @@ numbered row with figures: `first` and `last` (the corrections that it covers, f
 - **The supplemental payment** takes the company from what it has been paid to its revised payout.
   A company that was overpaid pays money back.
 
-### The minimum payment
+[NOTES.md](NOTES.md) has the rules that must always hold, the limits, and the choices that the spec
+left open.
 
-The **balance** is the revised payout less what the company has been paid. If the deal has a
-`"minimum_payment"`, a balance of that size or more is paid whole. A smaller one that isn't zero is
-carried forward, whichever party owes it, and no money moves:
+## The three files
 
-- The statement ends as in `Lantern Players owes Harbor Arts Center 4.20, which is carried forward,
-  as the minimum payment is 25.00.`
-- In the JSON, `"payment"` is `{"company_owes": 4.20}` or `{"venue_owes": 4.20}`.
-- `--print signed`, and `to_sign`, have the corrected books, but `paid_to_company` stays as it was.
-- Every other figure and table is as it would be with no minimum, the revised payout included.
+Amounts and percentages have at most two digits after the point, even if they're zeros, so `21.000`
+is refused, in quotes or not. An amount may be written in quotes, as `"25"`. A percentage of `1` is
+1%, so write `70` for 70%.
 
-The next reopening shows that balance as underpaid or overpaid at signing, and counts it toward its
-own. If no later reopening takes the balance to the minimum, it's never paid.
+A field that isn't known is refused, and so is `null` for anything but `cap` and `canceled`. A
+refusal counts corrections and bonuses from 1, as in `correction 5: "amount"` or `bonus 2`.
 
-**The guarantee never waits.** If the company has been paid less than its surviving guarantee, the
-venue pays the whole balance, however small it is. The statement and the JSON show that as they do
-any other payment, with no word about the minimum.
+### The deal
 
-[NOTES.md](NOTES.md) lists the choices that the spec left open.
+The deal needs every field of [the example's](example/deal.json) but `bonuses`, and may also have a
+[`minimum_payment`](#the-minimum-payment). `performances` is how many were scheduled. Every category
+of expense needs a `cap`, and `"cap": null` means that it has none. A printed deal has its
+`minimum_payment` last, and only if it's above 0.
 
-## The files
+### The signed settlement
 
-[example/](example) has one of each. Amounts and percentages have at most two digits after the
-point, even if they're zeros, so `21.000` is refused, in quotes or not.
-A field that isn't known is refused, and so is `null` for anything but `cap` and `canceled`.
-A refusal counts corrections and bonuses from 1, as in `correction 5: "amount"` or `bonus 2`.
+The signed settlement has all that the company has been paid so far, every scheduled performance and
+every bill, each under a name of your choice. `refunds` and `canceled` are optional. It may also
+hold `"deal"`, a whole deal in the deal file's form. `--print signed`, and `to_sign` in the JSON,
+always hold the deal that was given.
 
-- **The deal** needs every field but `bonuses` and `minimum_payment`. `performances` is how many
-  were scheduled. Every category needs a `cap`, and `"cap": null` is no cap. A printed deal has its
-  `minimum_payment` last, and only if it's above 0.
-- **The signed settlement** has all that the company has been paid so far, every scheduled
-  performance and every bill, each under a name of your choice. `refunds` and `canceled` are optional.
-  It may also hold `"deal"`, a whole deal in the deal file's form. `--print signed`, and `to_sign`
-  in the JSON, always hold the deal that was given.
-- **The corrections** are applied in order. Each gives the new figure, and not the difference, and
-  may repeat the figure that's already in the books.
+### The corrections
+
+The corrections are applied in order. Each gives the new figure, and not the difference, and may
+repeat the figure that's already in the books.
 
 | `type` | Fields | Meaning |
 |-|-|-|
@@ -127,6 +112,52 @@ and a signed file may have both "fees" and "Fees".
 - If the signed settlement holds no deal, `paid_to_company` has to be exactly what the given deal
   pays on the signed books, even with a minimum payment. If it isn't, and the deal is the right one,
   add it to the signed file.
+
+## The minimum payment
+
+The **balance** is the revised payout less what the company has been paid. If the deal has a
+`"minimum_payment"`, a balance of that size or more is paid whole. A smaller one that isn't zero is
+carried forward, whichever party owes it, and no money moves:
+
+- The statement ends as in `Lantern Players owes Harbor Arts Center 4.20, which is carried forward,
+  as the minimum payment is 25.00.`
+- In the JSON, `"payment"` is `{"company_owes": 4.20}` or `{"venue_owes": 4.20}`.
+- `--print signed`, and `to_sign`, have the corrected books, but `paid_to_company` stays as it was.
+- Every other figure and table is as it would be with no minimum, the revised payout included.
+
+The next reopening shows that balance as underpaid or overpaid at signing, and counts it toward its
+own. If no later reopening takes the balance to the minimum, it's never paid.
+
+**The guarantee never waits.** If the company has been paid less than its surviving guarantee, the
+venue pays the whole balance, however small it is. The statement and the JSON show that as they do
+any other payment, with no word about the minimum.
+
+## Itemizing
+
+To see where each bill falls and what each correction did, add `--itemize`:
+
+    tmp/main example/deal.json example/signed.json example/corrections.json --itemize
+
+That prints [the statement with three more tables](example/itemized.txt):
+
+- **Revised performances** lists the nights in the books' order.
+- **Revised bills** lists them by date submitted and then in the books' order, where new bills come
+  last. On-time bills use up their category's cap in that order. With no bills, it's left out.
+- **Corrections** goes from the signed totals down to the revised ones. Each correction's row is what
+  it changes once those before it are applied. Under it is any change to the surviving guarantee,
+  the bonuses, or the expenses that are above their caps or late.
+
+**Reordering the corrections can change their rows,** even when the payment stays the same. A bill
+that's entered while the share wins may cost the company something, and the same bill costs it
+nothing after a refund has left it on its guarantee.
+
+A correction that leaves refunds above sales, or a total too large, has only its label. The next row
+with figures carries its change, and says `counted from correction N`.
+
+With `--print json`, the option adds the field `"itemized"`, with two lists in the tables' order.
+Each of `"bills"` has `bill`, `allowed`, `over_cap` and `late`. `"steps"` has an entry for each
+numbered row with figures: `first` and `last` (the corrections that it covers, from 1), `takings`,
+`bills`, `company`, `venue` and `basis`. With `--print signed`, the option changes nothing.
 
 ## The library
 
@@ -163,6 +194,18 @@ compare deals with `deal.first_difference`, as `reopen` does.
 
 Only `itemize` builds an `Itemized`. A caller can't change one or decode one from JSON, so its
 figures and text are always those of its own deal and corrections.
+
+## Finding your way in the code
+
+Start at `reopen`, in [src/reopening.stet](src/reopening.stet), whose claims follow the rules in
+NOTES.md. It applies the corrections (corrections.stet), settles the run (settlement.stet) and
+decides the payment (payment.stet). replay.stet, proved.stet and the files that end in `_lemmas`
+serve only the proofs.
+
+A module's tests are beside it, in a `.tests` file of the same name. right_deal.tests and
+bill_names.tests each follow one rule across modules, wording.tests has whole statements, and
+model.tests has a slow model. Their shared data is in samples.tests and example_files.tests.
+`stet prove` checks the proofs, and `stet test --scripts` runs the tests and the scripts in test/.
 
 ## What's proved, and what's only tested
 
@@ -224,40 +267,42 @@ These are proved too:
   bill in an unknown category, and totals that are too large. The problem that's reported is really
   there.
 - `settle`, `reopen` and `itemize` always end, and never overflow or panic.
-- Writing a reopening or a signed settlement as JSON loses and changes no figure. With
-  `--print json --itemize`, that's only tested.
+- Writing a reopening or a signed settlement as JSON, without itemizing, loses and changes no figure.
+
+### Only tested
+
+- The statement's text, itemized or not, is compared line by line with a slow model in
+  src/model.tests, on generated runs, and its layout with the examples. That includes the old and
+  new figures in the corrections' labels, and that the text matches the reopening's own figures.
+- Reading the three files is only tested, including which fields can be null or left out, that a
+  printed signed file reads back, and the JSON's field names.
+- So are rules 11 to 13: the library reads as the command does, a figure with more than two decimals
+  is refused, and a file's refusal gives the right names and places.
+- Only tests check which bills' names count as the same, which field is named when two deals differ,
+  and how large an amount or a total may be.
+- When itemizing, only tests check the order of bills with the same date, and so which of them is
+  shown as above its cap. The same goes for the JSON's `"itemized"`, which `items()` fills in, and
+  for all the JSON that `--print json --itemize` writes.
+- test/large_itemized.py checks that itemizing takes time about in step with the input.
+- The command itself is only tested: which output it prints, its messages and its exit codes.
 
 ### Where the proofs stop
 
-The proofs take the deal, the signed settlement and the corrections as they're given. Each of these
-can be accepted, and make a wrong payment:
+The proofs take the deal, the signed settlement and the corrections as they're given, so these
+mistakes can still make a wrong payment:
 
-- A wrong deal that pays the same amount on the signed books, if the signed file has no `"deal"`.
-- A wrong `paid_to_company`, if the signed file has a `"deal"`. It shows as underpaid or overpaid at
-  signing, just as a carried balance does. `--print signed` assumes that the payment is made.
-- One invoice under two names that differ in more than the capitals A to Z and spaces at either end.
-- An out-of-date signed file. Run on the old file after its supplement was paid, the command asks
-  for that payment again.
-- Out-of-date corrections. If a later reopening changed the same takings or cancellation, they put
-  the old figure back.
+- If the signed file holds no deal, a wrong deal passes if it pays the same on the signed books.
+- If the signed file holds its deal, an edit to its books is paid as underpaid or overpaid at
+  signing, just as a carried balance is. So is a wrong `paid_to_company`.
+- `--print signed` assumes that the payment is made.
+- Nothing ties corrections to a show, so another show's are applied if the names match.
+- One invoice counts twice if its names differ in more than the capitals A to Z and spaces at either
+  end.
+- An out-of-date signed file isn't stopped, since the library remembers nothing. Run on the old file
+  after its supplement was paid, the command asks for that payment again.
+- Out-of-date corrections put the old figure back, if a later reopening changed the same takings or
+  cancellation.
 
 A caller of the library can also decode a `Reopening` from JSON. It has to hold a deal, but its
 figures aren't checked. If they were edited, `statement` prints them as they are, or panics on a
 category that the deal lacks or on figures that overflow.
-
-### Only tested
-
-- The statement's text, itemized or not, including the old and new figures in the corrections'
-  labels. Each line is compared with a slow model in src/model.tests, on generated runs, and its
-  layout with the examples.
-- Copying the itemized figures into `items()`, which is the JSON's `"itemized"`.
-- The order of bills with the same date, and so which of them is shown as above its cap.
-- That itemizing takes time about in step with the input, by test/large_itemized.py.
-- Reading the three files, including which fields can be null or left out, that a printed signed
-  file reads back, and the JSON's field names.
-- Rules 11 to 13: that the library reads as the command does, that a figure with more than two
-  decimals is refused, and the names and places in a file's refusal.
-- Which bills' names count as the same.
-- How large an amount or a total may be.
-- Which field is named when two deals differ.
-- The command itself: which output it prints, its messages and its exit codes.
